@@ -1,0 +1,16 @@
+# Notes
+
+## Open questions
+- **Where are cells "marked to be left alone": in a rule, or on the grid?** Both work. A `?` in an after picture leaves that cell alone, and `lock` protects cells of the grid from every rule. A `?` speaks only for its own replacement, so another one in the same frame may write there.
+- **Is drawing a character over itself a write?** Yes, so two replacements that both redraw a cell aren't made together. It isn't a change, so a locked cell allows it.
+- **When are two rotations identical?** When their before pictures are the same and their after pictures are too. So `aa -> ab` keeps its half turn, which does something else.
+- **Should it speak Spanish?** The spec doesn't say. Keywords, messages and the guide are in plain English. Names, comments and pictures may use letters such as ñ.
+
+## Rules that must always hold
+1. Replacements made together all match the grid as it was.
+2. Replacements made together never write to the same cell, and each is drawn in full.
+3. A symmetric pattern gets no extra chances from its identical rotations.
+4. The same seed gives the same frames, however I step through them.
+5. Cells that I marked to be left alone never change.
+6. A group that repeats goes on until nothing in it matches, and then stops.
+7. Every cell that changed is marked with the rule that changed it.
