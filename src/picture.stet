@@ -1,0 +1,74 @@
+// A rectangle of characters. The grid is one, and so is each half of a rule.
+
+// In a before picture this matches any character. In an after picture it leaves the cell alone.
+pub const wildcard: Char = '?'
+
+pub type Picture { pub readonly width: Size, pub readonly rows: List<List<Char>> }
+  claim @width > 0 and @rows.size > 0
+  claim every row in @rows { row.size == @width }
+
+// Returns none unless the rows make a rectangle with at least one cell.
+pub fn Picture.of(take rows: List<List<Char>>) -> Picture? {
+  width = (try rows.first()).size
+  if width == 0 or rows.any(row => row.size != width) { return none }
+  Picture { width, rows }
+}
+
+pub fn Picture.filled(height: Size, width: Size, symbol: Char) -> Picture {
+  require height > 0 and width > 0
+
+  Picture { width, rows: List.filled(height, List.filled(width, symbol)) }
+}
+
+pub fn Picture.height(self) -> Size { @rows.size }
+
+pub fn Picture.has(self, row: Int, column: Int) -> Bool {
+  0 <= row < @height() and 0 <= column < @width
+}
+
+pub fn Picture.is_same_size(self, other: Picture) -> Bool {
+  @width == other.width and @height() == other.height()
+}
+
+pub fn Picture.at(self, row: Int, column: Int) -> Char {
+  require @has(row, column)
+
+  @rows[row][column]
+}
+
+pub fn Picture.put(edit self, row: Int, column: Int, symbol: Char) {
+  require @has(row, column)
+
+  @rows[row][column] = symbol
+}
+
+// A quarter turn clockwise: the left column, read upward, becomes the top row.
+pub fn Picture.turned(self) -> Picture {
+  claim result.width == @height() and result.height() == @width
+  claim every row in 0..@width, column in 0..@height() {
+    result.at(row, column) == @at(@height() - 1 - column, row)
+  }
+
+  height = @height()
+  rows =
+    List.filled_by(@width, row => List.filled_by(height, column => @at(height - 1 - column, row)))
+  Picture { width: height, rows }
+}
+
+// Swaps left and right.
+pub fn Picture.mirrored(self) -> Picture {
+  claim result.is_same_size(self)
+  claim every row in 0..@height(), column in 0..@width {
+    result.at(row, column) == @at(row, @width - 1 - column)
+  }
+
+  Picture { width: @width, rows: @rows.map(row => row.reversed()) }
+}
+
+pub fn Picture.lines(self) -> List<Text> {
+  @rows.map(row => {
+    var line = ""
+    for symbol in row { line.push_char(symbol) }
+    line
+  })
+}
