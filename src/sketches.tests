@@ -1,6 +1,19 @@
 // Short ways for tests to write pictures, with a space between rows, as in "ab cd".
 import ./picture { Picture }
+import ./rule { Drawing, Mode, Pair, Rule, Symmetry }
 
 pub fn sketch(rows: Str) -> Picture {
   Picture.of(rows.words().map(row => row.char_list())) else panic("a sketch is a rectangle")
+}
+
+// Reads a pair such as "o . > . o".
+pub fn sketch_pair(text: Str) -> Pair {
+  (before, some(after)) = text.cut('>') else panic("a pair has an arrow")
+  Pair { before: sketch(before), after: sketch(after) }
+}
+
+// Commas separate the pairs.
+pub fn sketch_rule(mode: Mode, pairs: Str, symmetry: Symmetry = Symmetry {}) -> Rule {
+  drawings = pairs.split(',').map(text => Drawing { pair: sketch_pair(text), line: 1 })
+  Rule("sketch", mode, symmetry, drawings)
 }
