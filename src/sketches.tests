@@ -1,4 +1,5 @@
 // Short ways for tests to write pictures, with a space between rows, as in "ab cd".
+import ./grid { Grid }
 import ./picture { Picture }
 import ./rule { Drawing, Mode, Pair, Rule, Symmetry }
 
@@ -16,4 +17,9 @@ pub fn sketch_pair(text: Str) -> Pair {
 pub fn sketch_rule(mode: Mode, pairs: Str, symmetry: Symmetry = Symmetry {}) -> Rule {
   drawings = pairs.split(',').map(text => Drawing { pair: sketch_pair(text), line: 1 })
   Rule("sketch", mode, symmetry, drawings)
+}
+
+pub fn unlocked(rows: Str) -> Grid {
+  start = sketch(rows)
+  Grid(start, Picture.filled(start.height(), start.width, grid.free))
 }

@@ -1,0 +1,37 @@
+// The picture that rules rewrite, with the cells that they have to leave alone.
+import ./picture { Picture }
+
+// Marks a locked cell in a picture of the locks.
+pub const locked: Char = 'x'
+pub const free: Char = '.'
+
+pub type Grid {
+  pub readonly cells: Picture,
+  pub readonly start: Frozen<Picture>,
+  pub readonly locks: Frozen<Picture>,
+}
+  claim @cells.is_same_size(@start.value) and @cells.is_same_size(@locks.value)
+  // Locked cells never change.
+  claim every row in 0..@cells.height(), column in 0..@cells.width {
+    if @locks.at(row, column) == locked { @cells.at(row, column) == @start.at(row, column) }
+  }
+
+pub fn Grid.new(start: Picture, locks: Picture) -> Grid {
+  require start.is_same_size(locks)
+  claim result.cells == start and result.start.value == start and result.locks.value == locks
+
+  Grid { cells: start, start: Frozen.of(start), locks: Frozen.of(locks) }
+}
+
+pub fn Grid.can_hold(self, row: Int, column: Int, symbol: Char) -> Bool {
+  require @cells.has(row, column)
+
+  @locks.at(row, column) != locked or @cells.at(row, column) == symbol
+}
+
+pub fn Grid.put(edit self, row: Int, column: Int, symbol: Char) {
+  require @cells.has(row, column), @can_hold(row, column, symbol)
+  claim @start == old @start and @locks == old @locks
+
+  @cells.put(row, column, symbol)
+}

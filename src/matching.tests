@@ -1,0 +1,30 @@
+import ./rule { Symmetry }
+import ./sketches { sketch, sketch_rule, unlocked }
+
+fn corners(pairs: Str, grid: Grid, rotates: Bool = false) -> List<(Size, Size)> {
+  find_matches(sketch_rule(:once, pairs, Symmetry { rotates }), grid)
+    .map(patch => (patch.top, patch.left))
+}
+
+test "matches may overlap, and don't cross or wrap around an edge" {
+  expect corners("aa > bb", unlocked("aaa a.a")) == [(0, 0), (0, 1)]
+  expect corners("a? > b?", unlocked(".a a.")) == [(1, 0)]
+  expect corners("aaa aaa aaa > bbb bbb bbb", unlocked("a")) == []
+}
+
+test "a replacement that would change nothing isn't a match" {
+  expect corners("? > a", unlocked("aba")) == [(0, 1)]
+  expect corners("a > ?", unlocked("aba")) == []
+}
+
+test "a rule can see a locked cell and redraw it, but can't change it" {
+  locked_right = Grid(sketch("ab"), sketch(".x"))
+  expect corners("ab > ba", locked_right) == []
+  expect corners("ab > c?", locked_right) == [(0, 0)]
+  expect corners("ab > cb", locked_right) == [(0, 0)]
+}
+
+test "a symmetric pattern matches once at each place" {
+  expect corners("a > b", unlocked("a"), rotates: true) == [(0, 0)]
+  expect corners("aa > bb", unlocked("aa"), rotates: true) == [(0, 0)]
+}
