@@ -1,5 +1,5 @@
 // The picture that rules rewrite, with the cells that they have to leave alone.
-import ./picture { Picture }
+import ./picture { Picture, wildcard }
 
 // Marks a locked cell in a picture of the locks.
 pub const locked: Char = 'x'
@@ -29,9 +29,21 @@ pub fn Grid.can_hold(self, row: Int, column: Int, symbol: Char) -> Bool {
   @locks.at(row, column) != locked or @cells.at(row, column) == symbol
 }
 
-pub fn Grid.put(edit self, row: Int, column: Int, symbol: Char) {
-  require @cells.has(row, column), @can_hold(row, column, symbol)
-  claim @start == old @start and @locks == old @locks
+// Copies a sheet of the same size onto the grid. Its wildcards are transparent.
+pub fn Grid.cover(edit self, sheet: Picture) {
+  require sheet.is_same_size(@cells)
+  proved require every row in 0..sheet.height(), column in 0..sheet.width {
+    sheet.at(row, column) == wildcard or @can_hold(row, column, sheet.at(row, column))
+  }
 
-  @cells.put(row, column, symbol)
+  claim @start == old @start and @locks == old @locks
+  claim every row in 0..sheet.height(), column in 0..sheet.width {
+    symbol = sheet.at(row, column)
+    @cells.at(row, column) == if symbol == wildcard { (old @cells).at(row, column) } else { symbol }
+  }
+
+  @cells = Picture.filled_by(sheet.height(), sheet.width, (row, column) => {
+    symbol = sheet.at(row, column)
+    if symbol == wildcard { @cells.at(row, column) } else { symbol }
+  })
 }

@@ -20,6 +20,13 @@ pub fn Picture.filled(height: Size, width: Size, symbol: Char) -> Picture {
   Picture { width, rows: List.filled(height, List.filled(width, symbol)) }
 }
 
+pub fn Picture.filled_by(height: Size, width: Size, symbol_at: fn(Int, Int) -> Char) -> Picture {
+  require height > 0 and width > 0
+
+  rows = List.filled_by(height, row => List.filled_by(width, column => symbol_at(row, column)))
+  Picture { width, rows }
+}
+
 pub fn Picture.height(self) -> Size { @rows.size }
 
 pub fn Picture.has(self, row: Int, column: Int) -> Bool {
@@ -49,10 +56,7 @@ pub fn Picture.turned(self) -> Picture {
     result.at(row, column) == @at(@height() - 1 - column, row)
   }
 
-  height = @height()
-  rows =
-    List.filled_by(@width, row => List.filled_by(height, column => @at(height - 1 - column, row)))
-  Picture { width: height, rows }
+  Picture.filled_by(@width, @height(), (row, column) => @at(@height() - 1 - column, row))
 }
 
 // Swaps left and right.

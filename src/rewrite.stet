@@ -1,0 +1,174 @@
+// Applies a rule to the grid. Replacements are drawn on a transparent sheet, which is then laid
+// over the grid, so that none of them can see what another wrote.
+import random
+import ./grid { Grid }
+import ./matching { Patch, find_matches }
+import ./picture { Picture, wildcard }
+import ./rule { Rule }
+
+// What the patch writes to this cell of the grid, or the wildcard if it leaves the cell alone.
+spec fn written(rule: Rule, patch: Patch, row: Int, column: Int) -> Char {
+  if patch.variant >= rule.variants.size { return wildcard }
+  after = rule.variants[patch.variant].pair.after
+  if not after.has(row - patch.top, column - patch.left) { return wildcard }
+  after.at(row - patch.top, column - patch.left)
+}
+
+spec fn writes(rule: Rule, patch: Patch, row: Int, column: Int) -> Bool {
+  written(rule, patch, row, column) != wildcard
+}
+
+spec fn collide(rule: Rule, a: Patch, b: Patch, area: Picture) -> Bool {
+  any row in 0..area.height(), column in 0..area.width {
+    writes(rule, a, row, column) and writes(rule, b, row, column)
+  }
+}
+
+// Returns the patches that were replaced.
+pub fn apply(rule: Rule, edit grid: Grid, edit rng: random.Rng) -> List<Patch> {
+  // Replacements made together all match the grid as it was.
+  claim every patch in result { patch.matches(rule, old grid) }
+
+  // They never write to the same cell.
+  claim every j in 0..result.size, i in 0..j {
+    not collide(rule, result[i], result[j], old grid.cells)
+  }
+
+  // Each is drawn in full.
+  claim every row in 0..grid.cells.height(), column in 0..grid.cells.width, patch in result {
+    if writes(rule, patch, row, column) {
+      grid.cells.at(row, column) == written(rule, patch, row, column)
+    }
+  }
+
+  // Every other cell is left alone, and so are the locks.
+  claim every row in 0..grid.cells.height(), column in 0..grid.cells.width {
+    grid.cells.at(row, column) == (old grid).cells.at(row, column)
+      or any patch in result { writes(rule, patch, row, column) }
+  }
+
+  claim grid.start == old grid.start and grid.locks == old grid.locks
+
+  // A rule that matches does something, and `once` does just one thing.
+  claim every patch: Patch {
+    if patch.matches(rule, old grid) { result.size > 0 }
+  }
+
+  claim if rule.mode == :once { result.size <= 1 }
+
+  // `everywhere` only leaves out a match that collides with one that it made.
+  claim every patch: Patch {
+    if rule.mode == :everywhere and patch.matches(rule, old grid) {
+      any made in result { made == patch or collide(rule, made, patch, old grid.cells) }
+    }
+  }
+
+  var candidates = find_matches(rule, grid)
+  if candidates.is_empty() { return [] }
+
+  rng.shuffle(edit candidates)
+  if rule.mode == :once { candidates.truncate(1) }
+
+  (chosen, sheet) = fit_together(rule, grid, candidates)
+  grid.cover(sheet)
+  chosen
+}
+
+// The sheet holds all that these patches write, and nothing else.
+spec fn shows(sheet: Picture, rule: Rule, patches: [Patch]) -> Bool {
+  every row in 0..sheet.height(), column in 0..sheet.width {
+    (sheet.at(row, column) == wildcard or any patch in patches { writes(rule, patch, row, column) })
+      and every patch in patches {
+        if writes(rule, patch, row, column) {
+          sheet.at(row, column) == written(rule, patch, row, column)
+        }
+      }
+  }
+}
+
+// Draws each candidate in turn on a clear sheet, unless an earlier one is in its way.
+fn fit_together(rule: Rule, grid: Grid, candidates: [Patch]) -> (List<Patch>, Picture) {
+  proved require every patch in candidates { patch.matches(rule, grid) }
+  claim result.1.is_same_size(grid.cells) and shows(result.1, rule, result.0)
+  claim is_full_choice(result.0, candidates, rule, grid.cells)
+
+  var sheet = Picture.filled(grid.cells.height(), grid.cells.width, wildcard)
+  var chosen = List<Patch>()
+  for at, patch in candidates {
+    invariant sheet.is_same_size(grid.cells) and shows(sheet, rule, chosen)
+    invariant is_full_choice(chosen, candidates[..at], rule, grid.cells)
+
+    if has_room(sheet, rule, patch) {
+      draw(edit sheet, rule, patch)
+      chosen.push(patch)
+    }
+  }
+
+  (chosen, sheet)
+}
+
+// No two of the chosen candidates collide, and no other candidate could join them.
+spec fn is_full_choice(chosen: [Patch], candidates: [Patch], rule: Rule, area: Picture) -> Bool {
+  chosen.size <= candidates.size
+    and every patch in chosen { candidates.has(patch) }
+    and every j in 0..chosen.size, i in 0..j { not collide(rule, chosen[i], chosen[j], area) }
+    and every patch in candidates {
+      any made in chosen { made == patch or collide(rule, made, patch, area) }
+    }
+}
+
+spec fn lies_inside(sheet: Picture, rule: Rule, patch: Patch) -> Bool {
+  if patch.variant >= rule.variants.size { return false }
+  after = rule.variants[patch.variant].pair.after
+  patch.top + after.height() <= sheet.height() and patch.left + after.width <= sheet.width
+}
+
+fn has_room(sheet: Picture, rule: Rule, patch: Patch) -> Bool {
+  proved require lies_inside(sheet, rule, patch)
+  claim result == every row in 0..sheet.height(), column in 0..sheet.width {
+    if writes(rule, patch, row, column) { sheet.at(row, column) == wildcard }
+  }
+
+  after = rule.variants[patch.variant].pair.after
+  for row in patch.top..patch.top + after.height() {
+    for column in patch.left..patch.left + after.width {
+      symbol = after.at(row - patch.top, column - patch.left)
+      if symbol != wildcard and sheet.at(row, column) != wildcard { return false }
+    }
+  }
+
+  true
+}
+
+fn draw(edit sheet: Picture, rule: Rule, patch: Patch) {
+  proved require lies_inside(sheet, rule, patch)
+  claim is_drawn_before(sheet, old sheet, rule, patch, sheet.height(), 0)
+
+  after = rule.variants[patch.variant].pair.after
+  for row in patch.top..patch.top + after.height() {
+    invariant is_drawn_before(sheet, old sheet, rule, patch, row, 0)
+
+    for column in patch.left..patch.left + after.width {
+      invariant is_drawn_before(sheet, old sheet, rule, patch, row, column)
+
+      symbol = after.at(row - patch.top, column - patch.left)
+      if symbol != wildcard { sheet.put(row, column, symbol) }
+    }
+  }
+}
+
+// The sheet is the original, with the part of the patch that comes before this cell drawn on it.
+spec fn is_drawn_before(
+  sheet: Picture,
+  original: Picture,
+  rule: Rule,
+  patch: Patch,
+  next_row: Int,
+  next_column: Int,
+) -> Bool {
+  sheet.is_same_size(original) and every row in 0..sheet.height(), column in 0..sheet.width {
+    is_drawn = (row, column) < (next_row, next_column) and writes(rule, patch, row, column)
+    sheet.at(row, column)
+      == if is_drawn { written(rule, patch, row, column) } else { original.at(row, column) }
+  }
+}

@@ -1,0 +1,40 @@
+import ./rule { Symmetry }
+import ./sketches { sketch_rule, unlocked }
+
+// How often each grid results from applying the rule, over 1,200 seeds.
+fn outcomes(rule: Rule, start: Str) -> Map<Text, Int> {
+  var counts = Map<Text, Int>()
+  for seed in 0..1200 {
+    var grid = unlocked(start), rng = random.new(seed)
+    _ = apply(rule, edit grid, edit rng)
+    counts.increment(grid.cells.lines().join(" "))
+  }
+
+  counts
+}
+
+fn everywhere(pairs: Str, start: Str) -> List<Text> {
+  outcomes(sketch_rule(:everywhere, pairs), start).keys().sorted()
+}
+
+test "replacements made together don't see each other's work" {
+  expect everywhere("o. > .o", "o..o..") == [".o..o."]
+  expect everywhere("a > b, b > a", "aab") == ["bba"]
+}
+
+test "two grains never fall into the same cell" {
+  expect everywhere("o. > .o, .o > o.", "o.o") == [".oo", "oo."]
+}
+
+test "replacements may share a wildcard's cell, but not one that they redraw" {
+  expect everywhere("o. > ?x, .o > x?", ".o.") == ["xox"]
+  expect everywhere("o. > ox, .o > xo", ".o.") == [".ox", "xo."]
+  expect everywhere("aa > b?", "aaaa") == ["bbba"]
+}
+
+test "a symmetric pattern is chosen no more often than a lopsided one" {
+  rule = sketch_rule(:once, "a > x, bc > yy, dd > zz", Symmetry { rotates: true, mirrors: true })
+  counts = outcomes(rule, "abcdd")
+  expect counts.keys().sorted() == ["abczz", "ayydd", "xbcdd"]
+  expect counts.values().all(count => 350 <= count <= 450)
+}
