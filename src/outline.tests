@@ -1,0 +1,27 @@
+fn shape(blocks: [Block]) -> Text {
+  blocks.map(block => "{block.text}({shape(block.children)})").join(" ")
+}
+
+test "lines nest by spaces or by tabs" {
+  expect shape(read_blocks("a\n  b\n     c\n  d\ne")) == "a(b(c()) d()) e()"
+  expect shape(read_blocks("\u{feff}a\r\n\tb \t c\r\n\t\td\r\n")) == "a(b c(d()))"
+  expect read_blocks("").is_empty()
+}
+
+test "a comment is dropped, and doesn't count as a blank line" {
+  blocks = read_blocks("a ; note\n   ; note\nb\n\n; note\nc")
+  expect shape(blocks) == "a() b() c()"
+  expect blocks.map(block => (block.line, block.follows_blank))
+    == [(1, false), (3, false), (6, true)]
+}
+
+test "a line has to line up with an earlier one" {
+  expect read_blocks("a\n    b\n  c") fails Mistake { line: 3, .. }
+  expect read_blocks("a\n\tb\n    c") fails Mistake { line: 3, .. }
+  expect read_blocks("  a\nb") fails Mistake { line: 2, .. }
+}
+
+test "accents are joined to their letters, and invisible characters are refused" {
+  expect shape(read_blocks("n\u{303}")) == "ñ()"
+  expect read_blocks(each("a\u{1b}b", "a\u{a0}b", "a\u{200b}b")) fails Mistake { line: 1, .. }
+}
