@@ -1,0 +1,249 @@
+// The second half of reading a program: turns an outline into a grid, rules and groups. Its
+// messages are for a beginner with nobody to ask, so each says how to put the mistake right.
+import unicode
+import ./grid { Grid }
+import ./outline { Block, Mistake }
+import ./picture { Picture, wildcard }
+import ./program { Group, GroupKind, Program, Rounds, Step }
+import ./rule { Drawing, Mode, Pair, Rule, Symmetry }
+
+const arrow = "->"
+
+pub fn parse(source: Str) -> Program {
+  var start: Picture? = none, lock_blocks = List<Block>(), steps = List<Step>()
+  for block in outline.read_blocks(source) {
+    match keyword(block) {
+      "grid" if start is none => start = parse_grid(block)
+      "grid" => fail block.mistake("a program has only one grid, and this is the second")
+      "lock" => lock_blocks.push(block)
+      else => steps.push(parse_step(block))
+    }
+  }
+
+  cells = start else fail Mistake {
+    line: 1,
+    message: "there's no grid. Write 'grid', and draw one under it, indented",
+  }
+
+  Program { grid: Grid(cells, parse_locks(lock_blocks, cells)), steps }
+}
+
+fn keyword(block: Block) -> Str { block.text.cut(' ').0 }
+fn after_keyword(block: Block) -> Str? { block.text.cut(' ').1 }
+
+fn expect_keyword_alone(block: Block) {
+  if after_keyword(block) is not none {
+    fail block.mistake("'{keyword(block)}' goes on a line of its own")
+  }
+}
+
+// The rows of a picture, which are the lines under this one.
+fn rows_under(block: Block) -> [Block] {
+  if block.children.is_empty() {
+    fail block.mistake("'{keyword(block)}' needs a picture under it, indented")
+  }
+
+  for row in block.children {
+    if row.children.first() is some(crooked) {
+      fail crooked.mistake(
+        "the rows of a picture have to line up. Draw an empty cell as '.', and not as a space"
+      )
+    }
+  }
+
+  block.children
+}
+
+// `part` picks this picture's half of a line, where the line has two.
+fn parse_picture(lines: [Block], part: fn(Block) -> Text fails Mistake) -> Picture {
+  var rows = List<List<Char>>()
+  for line in lines {
+    row = part(line).char_list()
+    if row.has(' ') {
+      fail line.mistake("a picture can't have spaces in it. Draw an empty cell as '.'")
+    }
+
+    if row.first_where(symbol => unicode.char_width(symbol) != 1) is some(symbol) {
+      fail line.mistake("'{symbol}' isn't one cell wide. Choose another character")
+    }
+
+    if rows.first() is some(top) and top.size != row.size {
+      fail line.mistake(
+        "this row is {row.size} wide, but the top row of its picture is {top.size} wide"
+      )
+    }
+
+    rows.push(row)
+  }
+
+  Picture.of(rows) else panic("there's at least one row, and all are equally wide")
+}
+
+fn parse_grid(block: Block) -> Picture {
+  expect_keyword_alone(block)
+  parse_picture(rows_under(block), line => {
+    if line.text.chars.has(wildcard) {
+      fail line.mistake("'{wildcard}' is only for rules, so it can't be in the grid")
+    }
+
+    line.text
+  })
+}
+
+fn parse_locks(blocks: [Block], cells: Picture) -> Picture {
+  var masks = List<Picture>()
+  for block in blocks { masks.push(parse_lock(block, cells)) }
+  locks_where(cells, (row, column) => masks.any(mask => mask.at(row, column) == grid.locked))
+}
+
+fn parse_lock(block: Block, cells: Picture) -> Picture {
+  listed = after_keyword(block) else return parse_lock_picture(block, cells)
+  if not block.children.is_empty() {
+    fail block.mistake("'lock' takes characters after it or a picture under it, but not both")
+  }
+
+  symbols = listed.chars.filter(symbol => symbol != ' ')
+  if symbols.first_where(symbol => not cells.rows.any(row => row.has(symbol))) is some(missing) {
+    fail block.mistake("there's no '{missing}' in the starting grid to lock")
+  }
+
+  locks_where(cells, (row, column) => symbols.has(cells.at(row, column)))
+}
+
+fn parse_lock_picture(block: Block, cells: Picture) -> Picture {
+  mask = parse_picture(rows_under(block), line => {
+    if line.text.chars.any(symbol => symbol != grid.locked and symbol != grid.free) {
+      fail line.mistake(
+        "under 'lock', draw '{grid.locked}' for a locked cell and '{grid.free}' for a free one"
+      )
+    }
+
+    line.text
+  })
+
+  if not mask.is_same_size(cells) {
+    fail block.mistake(
+      "this picture is {describe_size(mask)}, but the grid is {describe_size(cells)}"
+    )
+  }
+
+  mask
+}
+
+fn locks_where(cells: Picture, is_locked: fn(Int, Int) -> Bool) -> Picture {
+  Picture.filled_by(cells.height(), cells.width, (row, column) => {
+    if is_locked(row, column) { grid.locked } else { grid.free }
+  })
+}
+
+fn describe_size(drawn: Picture) -> Text { "{drawn.width} wide and {drawn.height()} tall" }
+
+fn parse_step(block: Block) -> Step {
+  match keyword(block) {
+    "rule" => :rule(Frozen.of(parse_rule(block)))
+    "repeat" => parse_group(block, :repeat(parse_rounds(block)))
+    "first" => parse_group(block, :first)
+    "random" => parse_group(block, :random)
+    "grid" | "lock" =>
+      fail block.mistake("'{keyword(block)}' can't be inside a group. Move it to the left edge")
+    word => fail block.mistake(
+      "I don't know '{word}'. Begin with grid, lock, rule, repeat, first or random, or indent the line if it's part of a picture"
+    )
+  }
+}
+
+fn parse_group(block: Block, kind: GroupKind) -> Step {
+  if kind is not :repeat(_) { expect_keyword_alone(block) }
+  if block.children.is_empty() {
+    fail block.mistake("'{keyword(block)}' needs rules or groups under it, indented")
+  }
+
+  var steps = List<Step>()
+  for child in block.children { steps.push(parse_step(child)) }
+  :group(Frozen.of(Group { kind, steps }))
+}
+
+fn parse_rounds(block: Block) -> Rounds? {
+  word = try after_keyword(block)
+  if word.to_int() is some(number) and Rounds.of(number) is some(rounds) { return rounds }
+  fail block.mistake(
+    "I can't repeat '{word}' times. Write 'repeat' alone, or with a count such as 'repeat 10'"
+  )
+}
+
+fn parse_rule(block: Block) -> Rule {
+  (name, options) = (after_keyword(block) else "").cut(':')
+  if name.is_blank() or options is not some(words) {
+    fail block.mistake("a rule begins with a name and a colon, as in 'rule fall: once'")
+  }
+
+  var modes = List<Mode>(), symmetry = Symmetry {}
+  for word in words.replace(",", " ").words() {
+    match word {
+      "once" => modes.push(:once)
+      "everywhere" => modes.push(:everywhere)
+      "rotate" => symmetry.rotates = true
+      "mirror" => symmetry.mirrors = true
+      else => fail block.mistake(
+        "I don't know '{word}'. A rule can say once, everywhere, rotate and mirror"
+      )
+    }
+  }
+
+  [mode] = modes else fail block.mistake("after the colon, say either 'once' or 'everywhere'")
+  Rule(name.trim(), mode, symmetry, parse_drawings(rows_under(block)))
+}
+
+// Blank lines separate a rule's pairs.
+fn parse_drawings(lines: [Block]) -> List<Drawing> {
+  var drawings = List<Drawing>(), from = 0
+  for to in 1..=lines.size {
+    if to == lines.size or lines[to].follows_blank {
+      drawings.push(parse_drawing(lines[from..to]))
+      from = to
+    }
+  }
+
+  drawings
+}
+
+fn parse_drawing(lines: [Block]) -> Drawing {
+  var has_arrow = false
+  for line in lines {
+    if not parse_pair_row(line).has_arrow { continue }
+    if has_arrow {
+      fail line.mistake(
+        "a pair of pictures has just one '{arrow}'. To begin another pair, leave a blank line"
+      )
+    }
+
+    has_arrow = true
+  }
+
+  top = lines[0]
+  if not has_arrow {
+    fail top.mistake("put '{arrow}' between the two pictures, on one of their rows")
+  }
+
+  before = parse_picture(lines, line => parse_pair_row(line).before)
+  after = parse_picture(lines, line => parse_pair_row(line).after)
+  if not before.is_same_size(after) {
+    fail top.mistake(
+      "the before picture is {before.width} wide, but the after picture is {after.width} wide"
+    )
+  }
+
+  Drawing { pair: Pair { before, after }, line: top.line }
+}
+
+type PairRow { before: Text, after: Text, has_arrow: Bool }
+
+fn parse_pair_row(line: Block) -> PairRow {
+  match line.text.words().list() {
+    [before, after] => PairRow { before, after, has_arrow: false }
+    [before, middle, after] if middle == arrow => PairRow { before, after, has_arrow: true }
+    else => fail line.mistake(
+      "draw the before and after pictures side by side, with spaces only between them, as in 'o. {arrow} .o'"
+    )
+  }
+}
