@@ -1,0 +1,71 @@
+import ./grid { Grid }
+import ./program { Program }
+import ./rule { Drawing, Mode, Pair, Rule, Symmetry }
+import ./run { Run }
+import ./sketches { sketch, sketch_rule, unlocked }
+
+fn first_frame(rule: Rule, grid: Grid, seed: Int = 1) -> Run {
+  var run = Run(Program { grid, steps: [:rule(Frozen.of(rule))] }, seed)
+  _ = run.advance()
+  run
+}
+
+test "each patch has the letter of the way that its rule faced" {
+  run = first_frame(
+    sketch_rule(:everywhere, "o.? > ?x?", Symmetry { mirrors: true }),
+    unlocked("..o..# o..###"),
+  )
+  change = run.change else panic("the rule matches")
+
+  // Two patches look at the top o, so it may have the small letter of either.
+  expect draw(change, run.grid.cells).lines().map(line => line.replace("b", "a"))
+    == [".BaA..", "aA...."]
+  expect legend(change)
+    == ["A = sketch (line 1), 2 patches", "B = sketch (line 1, mirrored), 1 patch"]
+}
+
+expect letter_for(25) == Letter { capital: 'Z', small: 'z' }
+expect letter_for(26) == Letter { capital: '*', small: '+' }
+
+table Symbol | char: Char {
+  anything   | '?'
+  sand       | 'o'
+  air        | '.'
+}
+
+fn square(symbols: [Symbol; 4]) -> Picture {
+  Picture.filled_by(2, 2, (row, column) => symbols[2 * row + column].char)
+}
+
+test "a cell has a capital just when it changed, and that's its writer's" (
+  before: [Symbol; 4],
+  after: [Symbol; 4],
+  has_sand: [Bool; 20],
+  mode: Mode,
+  symmetry: Symmetry,
+  seed: Int,
+) {
+  start =
+    Picture.filled_by(4, 5, (row, column) => if has_sand[5 * row + column] { 'o' } else { '.' })
+  pair = Pair { before: square(before), after: square(after) }
+  rule = Rule("generated", mode, symmetry, [Drawing { pair, line: 1 }])
+  run = first_frame(rule, Grid(start, sketch("x.... ..... ...x. .....")), seed)
+  change = run.change else return
+
+  map = draw(change, run.grid.cells)
+  for row in 0..4 {
+    for column in 0..5 {
+      mark = map.at(row, column)
+      symbol = run.grid.cells.at(row, column)
+      expect (mark is 'A'..='Z') == (symbol != start.at(row, column))
+      if mark is not 'A'..='Z' { continue }
+
+      variant = Int(mark) - Int(Char('A'))
+      drawn = rule.variants[variant].pair.after
+      expect change.patches.any(patch => {
+        (down, across) = (row - patch.top, column - patch.left)
+        patch.variant == variant and drawn.has(down, across) and drawn.at(down, across) == symbol
+      })
+    }
+  }
+}
