@@ -2,6 +2,7 @@
 // command line or a file that can't be read.
 import cli
 import io
+import ./examples
 import ./outline { Mistake }
 import ./parse { parse }
 import ./printout
@@ -13,6 +14,7 @@ data Pictures { command: Command }
 
 type Command =
   | run(file: cli.File, RunOptions)  // print every frame
+  | example(name: Text?)             // list the examples, or print one
 
 data RunOptions {
   seed: Int = 1,  // another seed makes other random choices
@@ -58,9 +60,20 @@ fn print_frames(program: Program, options: RunOptions) {
   }
 }
 
+fn print_example(name: Str) {
+  example = examples.Example.from_name(name) else {
+    choices = examples.names().join(", ")
+    fail Failure { exit_code: 2, message: "there's no example '{name}'. Choose from {choices}" }
+  }
+
+  Console.print(example.source().trim_end())
+}
+
 fn perform(command: Command) {
   match command {
     :run(file, options) => print_frames(load(file), options)
+    :example(none) => Console.print(examples.names().join("\n"))
+    :example(some(name)) => print_example(name)
   }
 }
 

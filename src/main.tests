@@ -100,3 +100,12 @@ test "a reader that goes away ends the tool with 141" with scenarios {
     expect process.wait_for_exit(1m) == 141
   })
 }
+
+test "an example can be saved and run" with scenarios {
+  with_tool(() => {
+    expect run_command("example").stdout == "maze\nsand\npath\nfrogs\ntriangle\n"
+    write_file("mine", run_command("example frogs").stdout)
+    expect run_command("run mine --last").stdout == "<<<<.>>>>\n"
+    expect run_command("example llama").exit_code == 2
+  })
+}

@@ -1,0 +1,28 @@
+; A mole digs a maze. Each seed gives a different one.
+
+grid
+  #####################################
+  #@###################################
+  #####################################
+  #####################################
+  #####################################
+  #####################################
+  #####################################
+  #####################################
+  #####################################
+  #####################################
+  #####################################
+  #####################################
+  #####################################
+  #####################################
+  #####################################
+
+repeat
+  first
+    ; Dig in any direction, and leave a trail.
+    rule dig: once, rotate
+      @## -> ++@
+
+    ; Only when there's nowhere to dig, follow the trail back.
+    rule go back: once, rotate
+      ++@ -> @..

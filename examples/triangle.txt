@@ -1,0 +1,25 @@
+; Sierpinski's triangle. A cell fills in if just one of the two cells at its
+; upper corners is filled.
+
+grid
+  ................^................
+  .................................
+  .................................
+  .................................
+  .................................
+  .................................
+  .................................
+  .................................
+  .................................
+  .................................
+  .................................
+  .................................
+  .................................
+  .................................
+  .................................
+  .................................
+
+repeat
+  rule grow: everywhere, mirror
+    ^?. -> ???
+    ?.?    ?^?

@@ -1,0 +1,46 @@
+import ./parse { parse }
+import ./picture { Picture }
+import ./run { Run }
+
+fn Example.last_grid(self, seed: Int) -> Picture {
+  var run = Run(parse(@source()), seed)
+  while run.advance() {}
+  run.grid.cells
+}
+
+fn count(cells: Picture, symbol: Char) -> Int {
+  cells.rows.sum(row => row.count(cell => cell == symbol))
+}
+
+test "every example file is offered" { expect files.size == Example.all.size }
+
+test "the maze joins all of its rooms, with no loops" {
+  var maze = Example.maze.last_grid(each(1..4))
+  rooms = 18 * 7
+  expect 37 * 15 - count(maze, '#') == rooms + (rooms - 1)
+
+  var waiting: List<(Int, Int)> = [(1, 1)]
+  while waiting.pop() is some((row, column)) {
+    if maze.at(row, column) == '#' { continue }
+    maze.put(row, column, '#')
+    waiting += [(row - 1, column), (row + 1, column), (row, column - 1), (row, column + 1)]
+  }
+
+  expect count(maze, '#') == 37 * 15
+}
+
+test "no frame makes or loses a grain of sand" {
+  var run = Run(parse(Example.sand.source()), each(1..4))
+  while run.advance() { expect count(run.grid.cells, 'o') == 80 }
+  expect run.grid.cells.rows[..8].all(row => not row.has('o'))
+}
+
+test "the path is a shortest one" { expect count(Example.path.last_grid(each(1..4)), '*') == 44 }
+
+test "the frogs and toads swap sides" {
+  expect Example.frogs.last_grid(each(1..4)).lines() == ["<<<<.>>>>"]
+}
+
+test "the triangle has the odd numbers of Pascal's first 16 rows" {
+  expect count(Example.triangle.last_grid(1), '^') == 81
+}
