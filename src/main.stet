@@ -14,6 +14,7 @@ data Pictures { command: Command }
 
 type Command =
   | run(file: cli.File, RunOptions)  // print every frame
+  | rules(file: cli.File)            // show every way that the rules can face
   | example(name: Text?)             // list the examples, or print one
 
 data RunOptions {
@@ -72,6 +73,7 @@ fn print_example(name: Str) {
 fn perform(command: Command) {
   match command {
     :run(file, options) => print_frames(load(file), options)
+    :rules(file) => Console.print(printout.rules(load(file)))
     :example(none) => Console.print(examples.names().join("\n"))
     :example(some(name)) => print_example(name)
   }

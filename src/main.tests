@@ -109,3 +109,19 @@ test "an example can be saved and run" with scenarios {
     expect run_command("example llama").exit_code == 2
   })
 }
+
+test "rules shows each different rotation once" with scenarios {
+  with_tool(() => {
+    write_file("bridge", "grid\n a\nrepeat\n rule bridge: once, rotate, mirror\n  a.a -> ?=?")
+    expect run_command("rules bridge").stdout == """
+      bridge: once, 2 different pairs
+        A (line 5)
+          a.a -> ?=?
+        B (line 5, turned right)
+          a -> ?
+          .    =
+          a    ?
+
+      """
+  })
+}

@@ -1,6 +1,8 @@
 // Lays out frames as plain text.
 import ./marks
 import ./picture { Picture }
+import ./program { Program }
+import ./rule { Pair }
 import ./run { Run }
 
 // Marks go under a grid that's too wide to have them beside it on an old screen.
@@ -28,4 +30,30 @@ fn with_marks(cells: Picture, map: Picture) -> List<Text> {
   (left, right) = (cells.lines(), map.lines())
   if 2 * cells.width + gap.size > page_width { return left + ["Changes:"] + right }
   List.filled_by(left.size, row => left[row] + gap + right[row])
+}
+
+// Every different way that each rule can face, under the letter that marks it in a frame.
+pub fn rules(program: Program) -> Text {
+  var lines = List<Text>()
+  for rule in program.rules() {
+    lines.push(
+      "{rule.name}: {rule.mode.name}, {rule.variants.size.with_noun("pair", "different pairs")}"
+    )
+    for index, variant in rule.variants {
+      lines.push("  {marks.letter_for(index).capital} ({marks.origin(variant)})")
+      for line in pair_lines(variant.pair) { lines.push("    {line}") }
+    }
+
+    lines.push("")
+  }
+
+  if lines.is_empty() { "This program has no rules yet." } else { lines.join("\n").trim_end() }
+}
+
+pub fn pair_lines(pair: Pair) -> List<Text> {
+  (before, after) = (pair.before.lines(), pair.after.lines())
+  List.filled_by(before.size, row => {
+    between = if row == 0 { " -> " } else { "    " }
+    before[row] + between + after[row]
+  })
 }

@@ -15,3 +15,18 @@ pub type GroupKind =
   | repeat(Rounds?)
   | first   // Tries its steps in order, until one changes something.
   | random  // Like `first`, in a random order.
+
+// In the order that they're written.
+pub fn Program.rules(self) -> List<Frozen<Rule>> { rules_in(@steps) }
+
+fn rules_in(steps: [Step]) -> List<Frozen<Rule>> {
+  var rules = List<Frozen<Rule>>()
+  for step in steps {
+    match step {
+      :rule(rule) => rules.push(rule)
+      :group(group) => rules += rules_in(group.steps)
+    }
+  }
+
+  rules
+}
