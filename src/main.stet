@@ -2,20 +2,25 @@
 // command line or a file that can't be read.
 import cli
 import io
+import screen_io { ScreenIo }
+import terminal
+import extra/term_ui as ui
 import ./examples
 import ./outline { Mistake }
 import ./parse { parse }
 import ./printout
 import ./program { Program }
 import ./run { Run }
+import ./stepper { Stepper }
 
 // Runs little pictures that rewrite a grid.
 data Pictures { command: Command }
 
 type Command =
-  | run(file: cli.File, RunOptions)  // print every frame
-  | rules(file: cli.File)            // show every way that the rules can face
-  | example(name: Text?)             // list the examples, or print one
+  | run(file: cli.File, RunOptions)    // print every frame
+  | step(file: cli.File, StepOptions)  // step through the frames with the arrow keys
+  | rules(file: cli.File)              // show every way that the rules can face
+  | example(name: Text?)               // list the examples, or print one
 
 data RunOptions {
   seed: Int = 1,  // another seed makes other random choices
@@ -23,8 +28,13 @@ data RunOptions {
   last: Bool,     // print only the last grid
 }
 
+data StepOptions {
+  seed: Int = 1,  // another seed makes other random choices
+}
+
 Pictures is cli.Cli { command as "COMMAND" }
 RunOptions is cli.Cli {}
+StepOptions is cli.Cli {}
 
 type Failure { exit_code: u8, message: Text }
 
@@ -61,6 +71,17 @@ fn print_frames(program: Program, options: RunOptions) {
   }
 }
 
+fn step_through(program: Program, seed: Int) {
+  var stepper = Stepper(program, seed)
+  (_, received) = terminal.full_screen(grace: 2s, screen => with ScreenIo = screen.io() {
+    ui.run_without_undo((edit provider) => with ui.View = edit provider { stepper.show() })
+  }) catch e {
+    fail Failure { exit_code: 2, message: "can't step here: {e}. 'pictures run' prints the frames" }
+  }
+
+  if received is some(signal) { Signals.exit_with_signal(signal) }
+}
+
 fn print_example(name: Str) {
   example = examples.Example.from_name(name) else {
     choices = examples.names().join(", ")
@@ -73,6 +94,7 @@ fn print_example(name: Str) {
 fn perform(command: Command) {
   match command {
     :run(file, options) => print_frames(load(file), options)
+    :step(file, options) => step_through(load(file), options.seed)
     :rules(file) => Console.print(printout.rules(load(file)))
     :example(none) => Console.print(examples.names().join("\n"))
     :example(some(name)) => print_example(name)

@@ -1,5 +1,8 @@
 // These tests run the real main on a simulated machine.
-import server/scenarios { CommandResult, run_command, start_command, write_file }
+import extra/tui
+import server/scenarios {
+  CommandResult, HostProcess, becomes_true, run_command, start_command, write_file,
+}
 
 const drop = """
   grid
@@ -123,5 +126,24 @@ test "rules shows each different rotation once" with scenarios {
           a    ?
 
       """
+  })
+}
+
+fn screen_text(process: HostProcess) -> Text {
+  var pane = tui.Pane.new(80, 24, 0)
+  _ = pane.push(process.terminal_output().bytes)
+  pane.frame(0).text()
+}
+
+test "step needs a terminal, and answers its keys" with scenarios {
+  with_tool(() => {
+    refused = run_command("step drop")
+    expect refused.exit_code == 2 and refused.stderr.contains("'pictures run' prints the frames")
+
+    process = start_command("step drop", has_terminal: true)
+    process.type_text("\r")
+    expect becomes_true(1s, () => screen_text(process).contains("A = fall (line 7)"))
+    process.type_text("q")
+    expect process.wait_for_exit(1s) == 0
   })
 }

@@ -1,0 +1,79 @@
+import ./parse { parse }
+
+const walk = "grid\n o...\nrepeat\n rule walk: once\n  o. -> .o"
+const endless = "grid\n o...\nrepeat\n rule wander: once, rotate\n  o. -> .o"
+const right = "\u{1b}[C"
+const left = "\u{1b}[D"
+
+type Player { stepper: Stepper, session: ui.Session }
+
+fn Player.new(source: Str, size: (Int, Int) = (80, 24)) -> Player {
+  Player { stepper: Stepper(parse(source), 1), session: ui.Session.new(size) }
+}
+
+fn Player.screen(edit self) -> tui.Frame {
+  @session.render((edit provider) => with ui.View = edit provider { @stepper.show() })
+}
+
+fn Player.press(edit self, keys: Str) -> Text {
+  @session.send_keys(keys)
+  @screen().text()
+}
+
+fn Player.wait(edit self, time: Duration) -> Text {
+  @session.advance(time)
+  @screen().text()
+}
+
+test "the arrows step, and stop at each end" {
+  var player = Player(walk)
+  expect player.press(left).starts_with("Frame 0: the start, with seed 1\no...\n")
+  expect player.press(right.repeat(5)).starts_with("Frame 3: walk   finished\n...o   ..AA\n")
+  expect player.press(left)
+    .starts_with("Frame 2: walk\n..o.   .AA.\nA = walk (line 5), 1 patch\nA: o. -> .o\n")
+  expect player.screen().runs()[1].filter(run => run.style.reverse).map(run => run.text) == [".o"]
+}
+
+test "each pair that was used is drawn as it faced" {
+  var player = Player("grid\n o.\n ..\nrule grow: everywhere, rotate\n o. -> ?o")
+  expect player.press(right).contains("A: o. -> ?o   B: o -> ?\n                 .    o\n")
+}
+
+test "space plays and pauses" {
+  var player = Player(walk)
+  expect player.press(" ").contains("playing")
+  expect player.wait(80ms).starts_with("Frame 1:")
+  _ = player.press(" ")
+  expect player.wait(1s).starts_with("Frame 1:")
+}
+
+test "e rushes to the end, and b and n begin again" {
+  var player = Player(walk)
+  _ = player.press("e")
+  expect player.wait(10ms).starts_with("Frame 3: walk   finished")
+  expect player.press("b").starts_with("Frame 0: the start, with seed 1\n")
+  expect player.press("n").starts_with("Frame 0: the start, with seed 2\n")
+}
+
+test "a rush through a program that never ends still answers keys" {
+  var player = Player(endless)
+  _ = player.press("e")
+  expect player.wait(10ms).contains("fast forward")
+  _ = player.press("q")
+  expect player.session.has_quit()
+}
+
+test "a large grid scrolls as far as its corners" {
+  dots = ".".repeat(59)
+  var player = Player("grid\n <{dots}\n" + " .{dots}\n".repeat(9) + " {dots}>", (40, 8))
+  far = player.press("sd".repeat(9))
+  expect far.has('>') and not far.has('<') and far.contains("scroll with")
+  near = player.press("wa".repeat(3))
+  expect near.has('<') and not near.has('>')
+}
+
+test "a tiny screen is no trouble" {
+  var player = Player(walk, (each(0..3), each(0..4)))
+  _ = player.press("{right}sd")
+  expect player.stepper.timeline.current.frame == 1
+}
