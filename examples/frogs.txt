@@ -5,6 +5,9 @@
 grid
   >>>>.<<<<
 
+color green >
+color yellow <
+
 repeat
   first
     rule jump: once

@@ -17,6 +17,10 @@ grid
   #####################################
   #####################################
 
+color green #
+color yellow +
+color red @
+
 repeat
   first
     ; Dig in any direction, and leave a trail.

@@ -11,6 +11,10 @@ grid
 
 lock # S E
 
+color green #
+color cyan 1 2 3
+color red S E * a b c
+
 ; A wave spreads from S. It counts its steps 1, 2, 3, 1, 2, 3...
 repeat
   rule spread: everywhere, rotate

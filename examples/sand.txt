@@ -23,6 +23,9 @@ grid
 ; No rule can change the glass.
 lock #
 
+color cyan #
+color yellow o
+
 repeat
   rule fall: everywhere
     o -> .

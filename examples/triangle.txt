@@ -19,6 +19,8 @@ grid
   .................................
   .................................
 
+color magenta ^
+
 repeat
   rule grow: everywhere, mirror
     ^?. -> ???

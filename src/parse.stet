@@ -4,18 +4,20 @@ import unicode
 import ./grid { Grid }
 import ./outline { Block, Mistake }
 import ./picture { Picture, wildcard }
-import ./program { Group, GroupKind, Program, Rounds, Step }
+import ./program { Color, Group, GroupKind, Program, Rounds, Step }
 import ./rule { Drawing, Mode, Pair, Rule, Symmetry }
 
 const arrow = "->"
 
 pub fn parse(source: Str) -> Program {
   var start: Picture? = none, lock_blocks = List<Block>(), steps = List<Step>()
+  var colors = Map<Char, Color>()
   for block in outline.read_blocks(source) {
     match keyword(block) {
       "grid" if start is none => start = parse_grid(block)
       "grid" => fail block.mistake("a program has only one grid, and this is the second")
       "lock" => lock_blocks.push(block)
+      "color" => parse_color(block, edit colors)
       else => steps.push(parse_step(block))
     }
   }
@@ -25,7 +27,7 @@ pub fn parse(source: Str) -> Program {
     message: "there's no grid. Write 'grid', and draw one under it, indented",
   }
 
-  Program { grid: Grid(cells, parse_locks(lock_blocks, cells)), steps }
+  Program { grid: Grid(cells, parse_locks(lock_blocks, cells)), steps, colors }
 }
 
 fn keyword(block: Block) -> Str { block.text.cut(' ').0 }
@@ -138,16 +140,30 @@ fn locks_where(cells: Picture, is_locked: fn(Int, Int) -> Bool) -> Picture {
 
 fn describe_size(drawn: Picture) -> Text { "{drawn.width} wide and {drawn.height()} tall" }
 
+fn parse_color(block: Block, edit colors: Map<Char, Color>) {
+  (name, listed) = (after_keyword(block) else "").cut(' ')
+  if not block.children.is_empty() or listed is not some(symbols) {
+    fail block.mistake("write a color and its characters on one line, as in 'color yellow o'")
+  }
+
+  color = Color.from_name(name) else {
+    choices = Color.all.map(choice => choice.name).join(", ")
+    fail block.mistake("I don't know the color '{name}'. Choose from {choices}")
+  }
+
+  for symbol in symbols.replace(" ", "").chars { colors[symbol] = color }
+}
+
 fn parse_step(block: Block) -> Step {
   match keyword(block) {
     "rule" => :rule(Frozen.of(parse_rule(block)))
     "repeat" => parse_group(block, :repeat(parse_rounds(block)))
     "first" => parse_group(block, :first)
     "random" => parse_group(block, :random)
-    "grid" | "lock" =>
+    "grid" | "lock" | "color" =>
       fail block.mistake("'{keyword(block)}' can't be inside a group. Move it to the left edge")
     word => fail block.mistake(
-      "I don't know '{word}'. Begin with grid, lock, rule, repeat, first or random, or indent the line if it's part of a picture"
+      "I don't know '{word}'. Begin with grid, lock, color, rule, repeat, first or random, or indent the line if it's part of a picture"
     )
   }
 }

@@ -60,6 +60,11 @@ test "mistakes in a grid or its locks" {
   expect_mistake("grid| a|lock| xx", 3, "the grid is 1 wide and 1 tall")
 }
 
+test "mistakes in a color" {
+  expect_mistake(each("color", "color red", "color red a| b"), 1, "on one line")
+  expect_mistake("color rojo a", 1, "Choose from red, green")
+}
+
 test "mistakes in a group" {
   expect_mistake("repeet", 1, "don't know 'repeet'")
   expect_mistake("repeat", 1, "needs rules")

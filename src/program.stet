@@ -2,7 +2,9 @@
 import ./grid { Grid }
 import ./rule { Rule }
 
-pub data Program { grid: Grid, steps: List<Step> }
+pub data Program { grid: Grid, steps: List<Step>, colors: Map<Char, Color> = Map() }
+
+pub type Color = red | green | yellow | blue | magenta | cyan
 
 pub type Step = rule(Frozen<Rule>) | group(Frozen<Group>)
 

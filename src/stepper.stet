@@ -4,7 +4,7 @@ import extra/term_ui as ui
 import extra/tui { Style }
 import ./marks
 import ./printout
-import ./program { Program }
+import ./program { Color, Program }
 import ./run { Change, Run }
 import ./timeline { Timeline }
 
@@ -81,7 +81,7 @@ fn Stepper.keep_pace(edit self) {
 }
 
 fn Stepper.show_page(edit self, columns: Int, rows: Int) {
-  lines = page(@timeline.current)
+  lines = page(@timeline.current, @program.colors)
   width =
     lines.map(line => line.sum(run => run.text.char_count())).max() else panic("a page has a grid")
   overflows = width > columns or lines.size > rows
@@ -104,11 +104,11 @@ fn Stepper.show_page(edit self, columns: Int, rows: Int) {
 }
 
 // The grid with its marks beside it, and under them the rule's pictures as they were used.
-fn page(run: Run) -> List<List<tui.Run>> {
+fn page(run: Run, colors: Map<Char, Color>) -> List<List<tui.Run>> {
   cells = run.grid.cells
   var lines = List.filled_by(
     cells.height(),
-    row => List.filled_by(cells.width, column => cell(run, row, column)),
+    row => List.filled_by(cells.width, column => cell(run, colors, row, column)),
   )
   change = run.change else return lines
 
@@ -120,10 +120,23 @@ fn page(run: Run) -> List<List<tui.Run>> {
   lines
 }
 
-fn cell(run: Run, row: Int, column: Int) -> tui.Run {
+fn cell(run: Run, colors: Map<Char, Color>, row: Int, column: Int) -> tui.Run {
   symbol = run.grid.cells.at(row, column)
   has_changed = run.change is some(change) and change.previous.at(row, column) != symbol
-  tui.Run { text: "{symbol}", style: Style { reverse: has_changed } }
+  tui.Run {
+    text: "{symbol}",
+    style: Style { color: ink(colors.get(symbol)), reverse: has_changed },
+  }
+}
+
+table ink(color: Color?) -> tui.Color {
+  none           => :usual
+  some(:red)     => :red
+  some(:green)   => :green
+  some(:yellow)  => :yellow
+  some(:blue)    => :blue
+  some(:magenta) => :magenta
+  some(:cyan)    => :cyan
 }
 
 // The pairs that made this change, side by side.

@@ -39,6 +39,12 @@ test "each pair that was used is drawn as it faced" {
   expect player.press(right).contains("A: o. -> ?o   B: o -> ?\n                 .    o\n")
 }
 
+test "a character has the last color that it was given" {
+  var player = Player("color red o .\ncolor yellow o\n{walk}")
+  expect player.screen().runs()[1].map(run => (run.text, run.style.color))
+    == [("o", :yellow), ("...", :red)]
+}
+
 test "space plays and pauses" {
   var player = Player(walk)
   expect player.press(" ").contains("playing")
