@@ -14,3 +14,14 @@
 5. Cells that I marked to be left alone never change.
 6. A group that repeats goes on until nothing in it matches, and then stops.
 7. Every cell that changed is marked with the rule that changed it.
+
+## Other rules
+GUIDE.txt defines the language. Beyond it:
+- There's no limit on frames, so `run` on a program that never ends goes on until it's stopped.
+- A rule's pairs and their rotations are lettered A to Z, as `pictures rules` shows. Any more share the mark `*`, with `+` as its small letter.
+- Where patches share a cell that didn't change, it has the small letter of one of them.
+- `run` prints the marks under the grid when the two wouldn't fit in 80 columns. It prints no colors.
+- A `?` is part of its picture. It has to lie inside the grid, and `a? -> b?` has four different rotations.
+- The starting grid can't contain `?`, and locking a character that isn't in it is a mistake.
+- A character that's given two colors gets the later one.
+- Programs are UTF-8, with either kind of line ending, and are indented by spaces or tabs.

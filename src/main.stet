@@ -13,6 +13,8 @@ import ./program { Program }
 import ./run { Run }
 import ./stepper { Stepper }
 
+const guide: Str = embed "../GUIDE.txt"
+
 // Runs little pictures that rewrite a grid.
 data Pictures { command: Command }
 
@@ -21,6 +23,7 @@ type Command =
   | step(file: cli.File, StepOptions)  // step through the frames with the arrow keys
   | rules(file: cli.File)              // show every way that the rules can face
   | example(name: Text?)               // list the examples, or print one
+  | guide                              // learn the language. Start here
 
 data RunOptions {
   seed: Int = 1,  // another seed makes other random choices
@@ -98,6 +101,7 @@ fn perform(command: Command) {
     :rules(file) => Console.print(printout.rules(load(file)))
     :example(none) => Console.print(examples.names().join("\n"))
     :example(some(name)) => print_example(name)
+    :guide => Console.print(guide.trim_end())
   }
 }
 

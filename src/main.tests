@@ -147,3 +147,17 @@ test "step needs a terminal, and answers its keys" with scenarios {
     expect process.wait_for_exit(1s) == 0
   })
 }
+
+fn between(text: Str, start: Str, end: Str) -> Str {
+  rest = text.cut_text(start).1 else panic("the text has this start")
+  rest.cut_text(end).0
+}
+
+test "the guide's first program prints the frame that the guide shows" with scenarios {
+  with_tool(() => {
+    printed = run_command("guide").stdout.replace("\n    ", "\n")
+    write_file("rain.txt", between(printed, "as rain.txt:\n\n", "The rule says"))
+    expect run_command("run rain.txt").stdout
+      .contains(between(printed, "a new frame:", "The new grid"))
+  })
+}

@@ -1,0 +1,143 @@
+LITTLE PICTURES THAT REWRITE
+
+A program is a grid of characters and some rules. A rule is two little
+pictures: a patch to look for, and what that patch becomes.
+
+
+YOUR FIRST PROGRAM
+
+Type this in any text editor, and save it as rain.txt:
+
+    grid
+      o.o.o
+      .....
+      ..#..
+      .....
+
+    repeat
+      rule fall: everywhere
+        o -> .
+        .    o
+
+The rule says: where there's an o above a dot, put a dot above an o.
+Now try these:
+
+    pictures step rain.txt     step through it with the arrow keys
+    pictures run rain.txt      print every frame
+    pictures rules rain.txt    show every way that the rules can face
+
+Lines that are indented belong to the line above them. A semicolon (;) begins
+a comment. Pictures can use any character that's one cell wide, except a space
+and a semicolon. A dot isn't special. It just looks empty.
+
+
+READING A FRAME
+
+Each time a rule changes the grid, you get a new frame:
+
+    Frame 2: fall
+    .....   .....
+    ..o..   A...A
+    o.#.o   A...A
+    .....   .....
+    A = fall (line 9), 2 patches
+
+The new grid is on the left, and its marks are on the right. A capital letter
+is a cell that changed. A small letter is a cell of a patch that stayed as it
+was. The lines underneath say which rule each letter is, and how it faced.
+
+
+RULES
+
+Write "rule", a name that you choose, a colon, and then one of these:
+
+    once         change one matching patch, chosen at random
+    everywhere   change all the matching patches together
+
+You can add either or both of these, as in "rule dig: once, rotate":
+
+    rotate       the pictures may also be turned right, left or halfway
+    mirror       the pictures may also have left and right swapped
+
+Turns that look exactly the same count as one, so "aba -> aca" has two ways to
+face and not four. Every match has the same chance of being chosen.
+
+"everywhere" finds its matches before it changes anything. If two want to write
+to the same cell, luck decides, and the loser isn't made at all.
+
+A patch has to fit inside the grid, and it only matches if it would change
+something.
+
+A rule can have several pairs of pictures, with a blank line between them. They
+all work together, so this one swaps a and b:
+
+    rule swap: everywhere
+      a -> b
+
+      b -> a
+
+
+LEAVING CELLS ALONE
+
+In a before picture, ? matches anything. In an after picture, ? leaves the cell
+alone. Patches can share a cell that they leave alone, so this rule grows on
+all four sides at once. With "o. -> oo", each o would grow on just one side.
+
+    rule grow: everywhere, rotate
+      o. -> ?o
+
+To protect cells from every rule, lock them. Rules can still see a locked cell,
+but a patch that would change one doesn't match.
+
+    lock # E     ; locks the cells that start as # or E
+
+    lock         ; or draw a picture as large as the grid, with x for a lock
+      .....
+      .....
+      xx...
+      .....
+
+
+GROUPS
+
+A program runs from top to bottom, and tries each rule one time. For anything
+else, indent rules under a group. Groups can hold other groups.
+
+    repeat       run these in order, again and again, until nothing matches
+    repeat 10    the same, but at most 10 times
+    first        run only the first of these that can change something
+    random       run only one of these that can change something, by luck
+
+"first" inside "repeat" means "do this while you can, and do that only when
+you're stuck". That's how the maze example works.
+
+A program may go on forever. Press Ctrl-C to stop it.
+
+
+COLORS
+
+"pictures step" can show red, green, yellow, blue, magenta and cyan:
+
+    color blue o
+    color green # ^
+
+
+LUCK
+
+Every random choice comes from a number called the seed. The same seed always
+gives the same frames. It's 1 unless you choose another.
+
+    pictures run rain.txt --seed 7     use other luck ("step" has this too)
+    pictures run rain.txt --frames 2   stop at frame 2
+    pictures run rain.txt --last       print only the last grid
+
+
+THINGS TO TRY
+
+    pictures example                   list the examples
+    pictures example maze > maze.txt   save one, to run and to change
+
+1. Give the maze a second mole. Do their tunnels ever meet?
+2. Take "mirror" out of the sand. Which way does the heap lean?
+3. Give the rain a rule that lets it run off the # sideways.
+4. Draw a forest of ^ with one fire *, and make the fire spread and burn out.
