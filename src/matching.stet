@@ -63,12 +63,8 @@ pub fn find_matches(rule: Rule, grid: Grid) -> List<Patch> {
 
   var patches = List<Patch>()
   for variant in 0..rule.variants.size {
-    invariant lists_matches_before(patches, rule, grid, variant, 0, 0)
-
     pair = rule.variants[variant].pair
     for top in 0..grid.cells.height() - pair.before.height() + 1 {
-      invariant lists_matches_before(patches, rule, grid, variant, top, 0)
-
       for left in 0..grid.cells.width - pair.before.width + 1 {
         invariant lists_matches_before(patches, rule, grid, variant, top, left)
 

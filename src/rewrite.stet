@@ -146,8 +146,6 @@ fn draw(edit sheet: Picture, rule: Rule, patch: Patch) {
 
   after = rule.variants[patch.variant].pair.after
   for row in patch.top..patch.top + after.height() {
-    invariant is_drawn_before(sheet, old sheet, rule, patch, row, 0)
-
     for column in patch.left..patch.left + after.width {
       invariant is_drawn_before(sheet, old sheet, rule, patch, row, column)
 
