@@ -49,6 +49,14 @@ test "run prints each frame with its marks" with scenarios {
   })
 }
 
+test "no frame changes a cell that's marked to be left alone" with scenarios {
+  with_tool(() => {
+    write_file("flood", "grid\n #.E..S\nlock # E\nlock\n ....x.\nrepeat\n rule r: once\n  ? -> ~")
+    expect run_command("run flood --last").stdout == "#~E~.~\n"
+    expect run_command("run flood").stdout.ends_with("Finished at frame 3.\n")
+  })
+}
+
 test "a wide grid has its marks under it" with scenarios {
   with_tool(() => {
     dots = ".".repeat(38)

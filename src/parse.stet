@@ -10,9 +10,19 @@ import ./rule { Drawing, Mode, Pair, Rule, Symmetry }
 const arrow = "->"
 
 pub fn parse(source: Str) -> Program {
+  // A cell is locked just when one of the program's `lock` lines asks for it.
+  claim if succeeds {
+    any outline.read_blocks(text) returned blocks {
+      text == source and has_locks(result.grid, blocks.filter(block => keyword(block) == "lock"))
+    }
+  }
+
   var start: Picture? = none, lock_blocks = List<Block>(), steps = List<Step>()
   var colors = Map<Char, Color>()
-  for block in outline.read_blocks(source) {
+  blocks = outline.read_blocks(source)
+  for at, block in blocks {
+    invariant lock_blocks == blocks[..at].filter(each => keyword(each) == "lock")
+
     match keyword(block) {
       "grid" if start is none => start = parse_grid(block)
       "grid" => fail block.mistake("a program has only one grid, and this is the second")
@@ -58,8 +68,18 @@ fn rows_under(block: Block) -> [Block] {
 
 // `part` picks this picture's half of a line, where the line has two.
 fn parse_picture(lines: [Block], part: fn(Block) -> Text fails Mistake) -> Picture {
+  claim if succeeds {
+    result.height() == lines.size and every at, line in lines {
+      part(line) returns text and result.rows[at] == text.char_list()
+    }
+  }
+
   var rows = List<List<Char>>()
-  for line in lines {
+  for done, line in lines {
+    invariant rows.size == done and every at in 0..done {
+      part(lines[at]) returns text and rows[at] == text.char_list()
+    }
+
     row = part(line).char_list()
     if row.has(' ') {
       fail line.mistake("a picture can't have spaces in it. Draw an empty cell as '.'")
@@ -83,22 +103,55 @@ fn parse_picture(lines: [Block], part: fn(Block) -> Text fails Mistake) -> Pictu
 
 fn parse_grid(block: Block) -> Picture {
   expect_keyword_alone(block)
-  parse_picture(rows_under(block), line => {
-    if line.text.chars.has(wildcard) {
-      fail line.mistake("'{wildcard}' is only for rules, so it can't be in the grid")
-    }
+  parse_picture(rows_under(block), grid_row)
+}
 
-    line.text
-  })
+fn grid_row(line: Block) -> Text {
+  if line.text.chars.has(wildcard) {
+    fail line.mistake("'{wildcard}' is only for rules, so it can't be in the grid")
+  }
+
+  line.text
+}
+
+// The block lists this cell's character, or its picture has an x there.
+spec fn asks_to_lock(block: Block, cells: Picture, row: Int, column: Int) -> Bool {
+  match after_keyword(block) {
+    some(listed) => cells.has(row, column)
+      and cells.at(row, column) != ' '
+      and listed.char_list().has(cells.at(row, column))
+    none =>
+      block.children.get(row) is some(line) and line.text.char_list().get(column) == grid.locked
+  }
+}
+
+spec fn has_locks(start: Grid, blocks: [Block]) -> Bool {
+  every row in 0..start.cells.height(), column in 0..start.cells.width {
+    (start.locks.at(row, column) == grid.locked)
+      == any block in blocks { asks_to_lock(block, start.cells, row, column) }
+  }
 }
 
 fn parse_locks(blocks: [Block], cells: Picture) -> Picture {
+  claim if succeeds {
+    result.is_same_size(cells) and every row in 0..cells.height(), column in 0..cells.width {
+      (result.at(row, column) == grid.locked)
+        == any block in blocks { asks_to_lock(block, cells, row, column) }
+    }
+  }
+
   var masks = List<Picture>()
   for block in blocks { masks.push(parse_lock(block, cells)) }
   locks_where(cells, (row, column) => masks.any(mask => mask.at(row, column) == grid.locked))
 }
 
 fn parse_lock(block: Block, cells: Picture) -> Picture {
+  claim if succeeds {
+    result.is_same_size(cells) and every row in 0..cells.height(), column in 0..cells.width {
+      (result.at(row, column) == grid.locked) == asks_to_lock(block, cells, row, column)
+    }
+  }
+
   listed = after_keyword(block) else return parse_lock_picture(block, cells)
   if not block.children.is_empty() {
     fail block.mistake("'lock' takes characters after it or a picture under it, but not both")
@@ -109,20 +162,21 @@ fn parse_lock(block: Block, cells: Picture) -> Picture {
     fail block.mistake("there's no '{missing}' in the starting grid to lock")
   }
 
+  prove every symbol: Char {
+    symbols.has(symbol) == (symbol != ' ' and listed.char_list().has(symbol))
+  }
+
   locks_where(cells, (row, column) => symbols.has(cells.at(row, column)))
 }
 
 fn parse_lock_picture(block: Block, cells: Picture) -> Picture {
-  mask = parse_picture(rows_under(block), line => {
-    if line.text.chars.any(symbol => symbol != grid.locked and symbol != grid.free) {
-      fail line.mistake(
-        "under 'lock', draw '{grid.locked}' for a locked cell and '{grid.free}' for a free one"
-      )
-    }
+  claim if succeeds {
+    result.is_same_size(cells)
+      and result.height() == block.children.size
+      and every at, line in block.children { result.rows[at] == line.text.char_list() }
+  }
 
-    line.text
-  })
-
+  mask = parse_picture(rows_under(block), lock_row)
   if not mask.is_same_size(cells) {
     fail block.mistake(
       "this picture is {describe_size(mask)}, but the grid is {describe_size(cells)}"
@@ -130,6 +184,18 @@ fn parse_lock_picture(block: Block, cells: Picture) -> Picture {
   }
 
   mask
+}
+
+fn lock_row(line: Block) -> Text {
+  claim if succeeds { result == line.text }
+
+  if line.text.chars.any(symbol => symbol != grid.locked and symbol != grid.free) {
+    fail line.mistake(
+      "under 'lock', draw '{grid.locked}' for a locked cell and '{grid.free}' for a free one"
+    )
+  }
+
+  line.text
 }
 
 fn locks_where(cells: Picture, is_locked: fn(Int, Int) -> Bool) -> Picture {

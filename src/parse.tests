@@ -33,6 +33,24 @@ test "a program's grid, locks, groups and pictures are read" {
   expect fall.variants[2].pair == Pair { before: sketch("->"), after: sketch("<-") }
 }
 
+fn locks_of(lock_lines: Str) -> Picture { parse("grid\n #Eñ\n .x#\n{lock_lines}").grid.locks.value }
+
+test "a lock covers each character that it lists, and no other" {
+  expect locks_of("") == sketch("... ...")
+  expect locks_of(each("lock # E", "lock E #", "lock #E", "lock #\tE #")) == sketch("xx. ..x")
+  expect locks_of("lock # E ñ") == sketch("xxx ..x")
+
+  // In a list, x and . are characters like any other.
+  expect locks_of("lock x") == sketch("... .x.")
+  expect locks_of("lock .") == sketch("... x..")
+}
+
+test "locks add up, and a later one frees nothing" {
+  expect locks_of("lock #\nlock E") == sketch("xx. ..x")
+  expect locks_of("lock E\nlock\n ...\n x..\nlock\n ..x\n ...") == sketch(".xx x..")
+  expect parse("lock a\ngrid\n ab").grid.locks.value == sketch("x.")
+}
+
 // A bar stands for the end of a line.
 fn expect_mistake(source: Str, line: Int, words: Str) {
   _ = parse(source.replace("|", "\n")) catch mistake {
