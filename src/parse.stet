@@ -221,6 +221,18 @@ fn parse_color(block: Block, edit colors: Map<Char, Color>) {
 }
 
 fn parse_step(block: Block) -> Step {
+  // A rule or a group is of the kind that its first word names.
+  claim if succeeds {
+    match result {
+      :rule(_) => keyword(block) == "rule"
+      :group(group) => match group.kind {
+        :repeat(_) => keyword(block) == "repeat"
+        :first => keyword(block) == "first"
+        :random => keyword(block) == "random"
+      }
+    }
+  }
+
   match keyword(block) {
     "rule" => :rule(Frozen.of(parse_rule(block)))
     "repeat" => parse_group(block, :repeat(parse_rounds(block)))
@@ -235,6 +247,10 @@ fn parse_step(block: Block) -> Step {
 }
 
 fn parse_group(block: Block, kind: GroupKind) -> Step {
+  claim if succeeds {
+    result is :group(group) and group.kind == kind and group.steps.size == block.children.size
+  }
+
   if kind is not :repeat(_) { expect_keyword_alone(block) }
   if block.children.is_empty() {
     fail block.mistake("'{keyword(block)}' needs rules or groups under it, indented")
@@ -253,14 +269,38 @@ fn parse_rounds(block: Block) -> Rounds? {
   )
 }
 
+// The word is one of those after the colon on this rule's line.
+spec fn says(block: Block, word: Str) -> Bool {
+  (after_keyword(block) else "").cut(':').1 is some(options)
+    and options.replace(",", " ").words().list().has(word)
+}
+
 fn parse_rule(block: Block) -> Rule {
+  // A rule turns just when it says `rotate`, and mirrors just when it says `mirror`.
+  claim if succeeds {
+    any Rule.new(_, mode, symmetry, _) returned made {
+      made == result
+        and symmetry.rotates == says(block, "rotate")
+        and symmetry.mirrors == says(block, "mirror")
+        and (mode == :once) == says(block, "once")
+        and (mode == :everywhere) == says(block, "everywhere")
+    }
+  }
+
   (name, options) = (after_keyword(block) else "").cut(':')
   if name.is_blank() or options is not some(words) {
     fail block.mistake("a rule begins with a name and a colon, as in 'rule fall: once'")
   }
 
   var modes = List<Mode>(), symmetry = Symmetry {}
-  for word in words.replace(",", " ").words() {
+  spaced = words.replace(",", " ")
+  listed = spaced.words().list()
+  for at, word in listed {
+    invariant symmetry.rotates == listed[..at].has("rotate")
+    invariant symmetry.mirrors == listed[..at].has("mirror")
+    invariant modes.has(:once) == listed[..at].has("once")
+    invariant modes.has(:everywhere) == listed[..at].has("everywhere")
+
     match word {
       "once" => modes.push(:once)
       "everywhere" => modes.push(:everywhere)

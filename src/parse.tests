@@ -33,6 +33,62 @@ test "a program's grid, locks, groups and pictures are read" {
   expect fall.variants[2].pair == Pair { before: sketch("->"), after: sketch("<-") }
 }
 
+// Any tree of rules and groups, to be written out as a program.
+type Plan =
+  | rule(Mode, Symmetry, Spelling)
+  | group(GroupKind, Plan, List<Plan>)  // A group holds at least one step.
+
+data Spelling { is_reversed: Bool, has_commas: Bool }
+
+// Adds the plan's lines, and returns the step that they should be read as.
+fn Plan.write(self, indent: Str, edit lines: List<Text>) -> Step {
+  match self {
+    :rule(mode, symmetry, spelling) => {
+      var words: List<Text> = [if mode == :once { "once" } else { "everywhere" }]
+      if symmetry.rotates { words.push("rotate") }
+      if symmetry.mirrors { words.push("mirror") }
+      if spelling.is_reversed { words.reverse() }
+
+      // This pair looks different in all eight facings.
+      drawing = Drawing { pair: sketch_pair("ab cd > ef gh"), line: lines.size + 2 }
+      name = "number {lines.size}"
+      options = words.join(if spelling.has_commas { "," } else { " " })
+      lines += ["{indent}rule {name}: {options}", "{indent} ab -> ef", "{indent} cd gh"]
+      :rule(Frozen.of(Rule(name, mode, symmetry, [drawing])))
+    }
+    :group(kind, first, rest) => {
+      lines.push(match kind {
+        :repeat(none) => "{indent}repeat"
+        :repeat(some(rounds)) => "{indent}repeat {rounds}"
+        :first => "{indent}first"
+        :random => "{indent}random"
+      })
+
+      var steps: List<Step> = [first.write("{indent} ", edit lines)]
+      for plan in rest { steps.push(plan.write("{indent} ", edit lines)) }
+      :group(Frozen.of(Group { kind, steps }))
+    }
+  }
+}
+
+test "any rules and groups are read as they were written" (plans: List<Plan>) {
+  var lines: List<Text> = ["grid", " a"], steps = List<Step>()
+  for plan in plans { steps.push(plan.write("", edit lines)) }
+  expect parse(lines.join("\n")).steps == steps
+}
+
+fn count_facings(options: Str) -> Int {
+  parse("grid\n a\nrule r: {options}\n ab -> xx\n cd xx").rules()[0].variants.size
+}
+
+test count_facings {
+  "once"                 => 1
+  "once, mirror"         => 2
+  "once, rotate"         => 4
+  "once, rotate, rotate" => 4
+  "once, rotate, mirror" => 8
+}
+
 fn locks_of(lock_lines: Str) -> Picture { parse("grid\n #Eñ\n .x#\n{lock_lines}").grid.locks.value }
 
 test "a lock covers each character that it lists, and no other" {
