@@ -137,6 +137,40 @@ test "rules shows each different rotation once" with scenarios {
   })
 }
 
+test "rules labels each of the eight facings as it's drawn" with scenarios {
+  with_tool(() => {
+    write_file("flag", "grid\n a\nrule flag: everywhere, rotate, mirror\n 12 -> a?\n 34    ??")
+    expect run_command("rules flag").stdout == """
+      flag: everywhere, 8 different pairs
+        A (line 4)
+          12 -> a?
+          34    ??
+        B (line 4, turned right)
+          31 -> ?a
+          42    ??
+        C (line 4, turned halfway)
+          43 -> ??
+          21    ?a
+        D (line 4, turned left)
+          24 -> ??
+          13    a?
+        E (line 4, mirrored)
+          21 -> ?a
+          43    ??
+        F (line 4, mirrored, turned right)
+          42 -> ??
+          31    ?a
+        G (line 4, mirrored, turned halfway)
+          34 -> ??
+          12    a?
+        H (line 4, mirrored, turned left)
+          13 -> a?
+          24    ??
+
+      """
+  })
+}
+
 fn screen_text(process: HostProcess) -> Text {
   var pane = tui.Pane.new(80, 24, 0)
   _ = pane.push(process.terminal_output().bytes)

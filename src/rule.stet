@@ -37,7 +37,51 @@ pub spec fn are_all_different(variants: [Variant]) -> Bool {
   every j in 0..variants.size, i in 0..j { variants[i].pair != variants[j].pair }
 }
 
+pub spec fn Symmetry.asks_for(self, facing: Facing) -> Bool {
+  if facing.is_mirrored and not @mirrors { return false }
+  facing.turn == :upright or @rotates
+}
+
+// `seen` is what `drawn` looks like when it faces this way. This says where each cell comes from,
+// without the code that turns and mirrors.
+spec fn looks_like(seen: Picture, drawn: Picture, facing: Facing) -> Bool {
+  (height, width) = (seen.height(), seen.width)
+  is_sideways = facing.turn is :right | :left
+  (drawn.height(), drawn.width) == (if is_sideways { (width, height) } else { (height, width) })
+    and every row in 0..height, column in 0..width {
+      (down, across) = match facing.turn {
+        :upright => (row, column)
+        :right => (width - 1 - column, row)
+        :half => (height - 1 - row, width - 1 - column)
+        :left => (column, height - 1 - row)
+      }
+
+      seen.at(row, column)
+        == drawn.at(down, if facing.is_mirrored { drawn.width - 1 - across } else { across })
+    }
+}
+
+pub spec fn Pair.is_view_of(self, drawn: Pair, facing: Facing) -> Bool {
+  looks_like(@before, drawn.before, facing) and looks_like(@after, drawn.after, facing)
+}
+
 pub fn Rule.new(name: Str, mode: Mode, symmetry: Symmetry, drawings: [Drawing]) -> Rule {
+  claim result.name == name and result.mode == mode
+
+  // It holds each drawing in every facing that was asked for.
+  claim every drawing in drawings, facing: Facing {
+    if symmetry.asks_for(facing) {
+      any variant in result.variants { variant.pair.is_view_of(drawing.pair, facing) }
+    }
+  }
+
+  // It holds nothing else, and each variant has the line and the facing that it says it has.
+  claim every variant in result.variants {
+    symmetry.asks_for(variant.facing) and any drawing in drawings {
+      variant.line == drawing.line and variant.pair.is_view_of(drawing.pair, variant.facing)
+    }
+  }
+
   var candidates = List<Variant>()
   for drawing in drawings {
     for facing in symmetry.facings() {
@@ -66,6 +110,8 @@ fn without_repeats(candidates: [Variant]) -> List<Variant> {
 }
 
 fn Symmetry.facings(self) -> List<Facing> {
+  claim every facing: Facing { result.has(facing) == @asks_for(facing) }
+
   var facings = List<Facing>()
   for is_mirrored in [false, true] {
     for turn in Turn.all {
@@ -79,6 +125,8 @@ fn Symmetry.facings(self) -> List<Facing> {
 }
 
 fn Pair.facing(self, facing: Facing) -> Pair {
+  claim result.is_view_of(self, facing)
+
   start = if facing.is_mirrored { @mirrored() } else { self }
   match facing.turn {
     :upright => start
