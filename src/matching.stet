@@ -29,6 +29,12 @@ pub spec fn Patch.matches(self, rule: Rule, grid: Grid) -> Bool {
   @variant < rule.variants.size and is_match(grid, rule.variants[@variant].pair, @top, @left)
 }
 
+pub spec fn has_match(rule: Rule, grid: Grid) -> Bool {
+  opaque
+
+  any patch: Patch { patch.matches(rule, grid) }
+}
+
 fn matches_at(grid: Grid, pair: Pair, top: Size, left: Size) -> Bool {
   require top + pair.before.height() <= grid.cells.height()
   require left + pair.before.width <= grid.cells.width

@@ -2,7 +2,7 @@
 // over the grid, so that none of them can see what another wrote.
 import random
 import ./grid { Grid }
-import ./matching { Patch, find_matches }
+import ./matching { Patch, find_matches, has_match }
 import ./picture { Picture, wildcard }
 import ./rule { Rule }
 
@@ -14,7 +14,7 @@ spec fn written(rule: Rule, patch: Patch, row: Int, column: Int) -> Char {
   after.at(row - patch.top, column - patch.left)
 }
 
-spec fn writes(rule: Rule, patch: Patch, row: Int, column: Int) -> Bool {
+pub spec fn writes(rule: Rule, patch: Patch, row: Int, column: Int) -> Bool {
   written(rule, patch, row, column) != wildcard
 }
 
@@ -24,43 +24,55 @@ spec fn collide(rule: Rule, a: Patch, b: Patch, area: Picture) -> Bool {
   }
 }
 
+// Every cell is as it was, unless one of these patches writes to it.
+pub spec fn explains(rule: Rule, patches: [Patch], before: Picture, after: Picture) -> Bool {
+  after.is_same_size(before) and every row in 0..after.height(), column in 0..after.width {
+    after.at(row, column) == before.at(row, column)
+      or any patch in patches { writes(rule, patch, row, column) }
+  }
+}
+
+// Applying the rule one time, at these patches, turns `before` into `after`.
+pub spec fn is_application(rule: Rule, patches: [Patch], before: Grid, after: Grid) -> Bool {
+  opaque
+
+  // Replacements made together all match the grid as it was.
+  every patch in patches { patch.matches(rule, before) }
+    // They never write to the same cell.
+    and every j in 0..patches.size, i in 0..j {
+      not collide(rule, patches[i], patches[j], before.cells)
+    }
+    // Each is drawn in full.
+    and every row in 0..after.cells.height(), column in 0..after.cells.width, patch in patches {
+      if writes(rule, patch, row, column) {
+        after.cells.at(row, column) == written(rule, patch, row, column)
+      }
+    }
+    // Every other cell is left alone, and so are the locks.
+    and explains(rule, patches, before.cells, after.cells)
+    and after.start == before.start
+    and after.locks == before.locks
+    and match rule.mode {
+      :once => patches.size <= 1
+      // It only leaves out a match that collides with one that it made.
+      :everywhere => every patch: Patch {
+        if patch.matches(rule, before) {
+          any made in patches { made == patch or collide(rule, made, patch, before.cells) }
+        }
+      }
+    }
+}
+
 // Returns the patches that were replaced.
 pub fn apply(rule: Rule, edit grid: Grid, edit rng: random.Rng) -> List<Patch> {
-  // Replacements made together all match the grid as it was.
-  claim every patch in result { patch.matches(rule, old grid) }
-
-  // They never write to the same cell.
-  claim every j in 0..result.size, i in 0..j {
-    not collide(rule, result[i], result[j], old grid.cells)
-  }
-
-  // Each is drawn in full.
-  claim every row in 0..grid.cells.height(), column in 0..grid.cells.width, patch in result {
-    if writes(rule, patch, row, column) {
-      grid.cells.at(row, column) == written(rule, patch, row, column)
-    }
-  }
-
-  // Every other cell is left alone, and so are the locks.
-  claim every row in 0..grid.cells.height(), column in 0..grid.cells.width {
-    grid.cells.at(row, column) == (old grid).cells.at(row, column)
-      or any patch in result { writes(rule, patch, row, column) }
-  }
-
+  claim is_application(rule, result, old grid, grid)
   claim grid.start == old grid.start and grid.locks == old grid.locks
 
-  // A rule that matches does something, and `once` does just one thing.
-  claim every patch: Patch {
-    if patch.matches(rule, old grid) { result.size > 0 }
-  }
-
-  claim if rule.mode == :once { result.size <= 1 }
-
-  // `everywhere` only leaves out a match that collides with one that it made.
-  claim every patch: Patch {
-    if rule.mode == :everywhere and patch.matches(rule, old grid) {
-      any made in result { made == patch or collide(rule, made, patch, old grid.cells) }
-    }
+  // A rule that matches changes the grid, and one that doesn't leaves it as it was.
+  claim if has_match(rule, old grid) {
+    result.size > 0 and grid.cells != old grid.cells
+  } else {
+    result.size == 0 and grid == old grid
   }
 
   var candidates = find_matches(rule, grid)
@@ -70,8 +82,22 @@ pub fn apply(rule: Rule, edit grid: Grid, edit rng: random.Rng) -> List<Patch> {
   if rule.mode == :once { candidates.truncate(1) }
 
   (chosen, sheet) = fit_together(rule, grid, candidates)
+  proof match_changes_a_cell(rule, chosen[0], grid)
   grid.cover(sheet)
   chosen
+}
+
+proof fn match_changes_a_cell(rule: Rule, patch: Patch, grid: Grid) {
+  require patch.matches(rule, grid)
+  claim any row in 0..grid.cells.height(), column in 0..grid.cells.width {
+    writes(rule, patch, row, column)
+      and written(rule, patch, row, column) != grid.cells.at(row, column)
+  }
+
+  after = rule.variants[patch.variant].pair.after
+  prove every row in 0..after.height(), column in 0..after.width {
+    written(rule, patch, patch.top + row, patch.left + column) == after.at(row, column)
+  }
 }
 
 // The sheet holds all that these patches write, and nothing else.
