@@ -1,5 +1,6 @@
 // A whole program: a starting grid, and a tree of groups with rules at its leaves.
 import ./grid { Grid }
+import ./matching
 import ./rule { Rule }
 
 pub data Program { grid: Grid, steps: List<Step>, colors: Map<Char, Color> = Map() }
@@ -17,6 +18,30 @@ pub type GroupKind =
   | repeat(Rounds?)
   | first   // Tries its steps in order, until one changes something.
   | random  // Like `first`, in a random order.
+
+// The rule is this step, or is somewhere inside it.
+pub spec fn Step.holds(self, rule: Rule) -> Bool {
+  match self {
+    :rule(own) => own.value == rule
+    :group(group) => any step in group.steps { step.holds(rule) }
+  }
+}
+
+pub spec fn Group.holds(self, rule: Rule) -> Bool {
+  any step in @steps { step.holds(rule) }
+}
+
+// Some rule in this step matches somewhere.
+pub spec fn Step.has_match(self, grid: Grid) -> Bool {
+  match self {
+    :rule(rule) => matching.has_match(rule.value, grid)
+    :group(group) => any step in group.steps { step.has_match(grid) }
+  }
+}
+
+pub spec fn Group.has_match(self, grid: Grid) -> Bool {
+  any step in @steps { step.has_match(grid) }
+}
 
 // In the order that they're written.
 pub fn Program.rules(self) -> List<Frozen<Rule>> { rules_in(@steps) }
