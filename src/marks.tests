@@ -27,6 +27,14 @@ test "each patch has the letter of the way that its rule faced" {
 expect letter_for(25) == Letter { capital: 'Z', small: 'z' }
 expect letter_for(26) == Letter { capital: '*', small: '+' }
 
+test "a change is still marked when the alphabet has run out" {
+  pairs = "abcdefghijklmnopqrstuvwxyz01".chars.map(symbol => "{symbol}. > #?").join(",")
+  run = first_frame(sketch_rule(:everywhere, pairs), unlocked("z.0.1."))
+  change = run.change else panic("the rule matches")
+  expect draw(change, run.grid.cells).lines() == ["Zz*+*+"]
+  expect legend(change) == ["Z", "*", "*"].map(mark => "{mark} = sketch (line 1), 1 patch")
+}
+
 table Symbol | char: Char {
   anything   | '?'
   sand       | 'o'
@@ -35,6 +43,18 @@ table Symbol | char: Char {
 
 fn square(symbols: [Symbol; 4]) -> Picture {
   Picture.filled_by(2, 2, (row, column) => symbols[2 * row + column].char)
+}
+
+// The letters of the patches that look at this cell or write to it.
+fn small_letters(change: Change, row: Int, column: Int) -> List<Char> {
+  change.patches
+    .filter(patch => {
+      pair = change.rule.variants[patch.variant].pair
+      (down, across) = (row - patch.top, column - patch.left)
+      pair.before.has(down, across)
+        and (pair.before.at(down, across), pair.after.at(down, across)) != ('?', '?')
+    })
+    .map(patch => Char("abcdefgh"[patch.variant]))
 }
 
 test "a cell has a capital just when it changed, and that's its writer's" (
@@ -58,7 +78,11 @@ test "a cell has a capital just when it changed, and that's its writer's" (
       mark = map.at(row, column)
       symbol = run.grid.cells.at(row, column)
       expect (mark is 'A'..='Z') == (symbol != start.at(row, column))
-      if mark is not 'A'..='Z' { continue }
+      if mark is not 'A'..='Z' {
+        small = small_letters(change, row, column)
+        expect if small.is_empty() { mark == '.' } else { small.has(mark) }
+        continue
+      }
 
       variant = Int(mark) - Int(Char('A'))
       drawn = rule.variants[variant].pair.after
