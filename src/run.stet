@@ -117,6 +117,25 @@ pub fn Run.advance(edit self) -> Bool uses nothing {
   }
 }
 
+// The next frame, or none if the program has ended.
+pub fn Run.next(self) -> Run? {
+  claim if result is some(next) { next.follows(self) and next.seed == @seed }
+
+  var next = self
+  if next.advance() { next } else { none }
+}
+
+// Where a run is after this many more frames. Nothing but the run itself decides that.
+pub spec fn Run.later(self, frames: Int) -> Run? {
+  if frames <= 0 { return self }
+  earlier = @later(frames - 1) else return none
+  if earlier.next() returns some(next) { return next }
+  none
+}
+
+// This is the one frame with its number that `start` leads to.
+pub spec fn Run.comes_from(self, start: Run) -> Bool { identical(start.later(@frame), some(self)) }
+
 fn Run.leave_group(edit self) {
   // A group that repeats goes on until nothing in it matches, or it has had all of its rounds.
   // `first` and `random` don't give up while something in them matches.
