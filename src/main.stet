@@ -58,8 +58,13 @@ fn load(file: cli.File) -> Program {
 }
 
 fn print_frames(program: Program, options: RunOptions) {
+  // Each frame that's printed is the one with its number, for this program and seed.
+  claim before printout.frame(shown) { shown.comes_from(Run(program, options.seed)) }
+
   var run = Run(program, options.seed)
   loop {
+    invariant run.comes_from(Run(program, options.seed))
+
     if not options.last { Console.print(printout.frame(run)) }
     if options.frames == run.frame or not run.advance() { break }
   }
@@ -95,6 +100,10 @@ fn print_example(name: Str) {
 }
 
 fn perform(command: Command) {
+  // `run` and `step` both begin with the seed that was asked for.
+  claim before print_frames(_, options) { command is :run(_, asked) and options == asked }
+  claim before Stepper.new(_, seed) { command is :step(_, asked) and seed == asked.seed }
+
   match command {
     :run(file, options) => print_frames(load(file), options)
     :step(file, options) => step_through(load(file), options.seed)

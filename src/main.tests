@@ -190,6 +190,44 @@ test "step needs a terminal, and answers its keys" with scenarios {
   })
 }
 
+// Types the keys, and waits for the screen to begin with this frame.
+fn expect_frame(process: HostProcess, keys: Str, frame: Str) {
+  process.type_text(keys)
+  expect becomes_true(1s, () => screen_text(process).starts_with("{frame}\n"))
+}
+
+fn printed_frames(options: Str) -> List<Text> {
+  printed = run_command("run endless --frames 5 {options}").stdout
+  printed.split_text("\n\n").map(frame => "{frame}")
+}
+
+test "step shows the frames that run prints, forward, backward and after b or n" with scenarios {
+  (options, seed) = each(("", 1), ("--seed 7", 7), ("--seed -3", -3))
+  with_tool(() => {
+    frames = printed_frames(options)
+    process = start_command("step endless {options}", has_terminal: true)
+    expect_frame(process, "", "Frame 0: the start, with seed {seed}")
+    for number in 1..=5 { expect_frame(process, "\r", frames[number]) }
+    for number in reverse 2..5 { expect_frame(process, "\u{1b}[D", frames[number]) }
+
+    for (key, expected) in [("b", frames), ("n", printed_frames("--seed {seed + 1}"))] {
+      expect_frame(process, key, expected[0])
+      for number in 1..=5 { expect_frame(process, "\r", expected[number]) }
+    }
+
+    process.type_text("q")
+    expect process.wait_for_exit(1s) == 0
+  })
+}
+
+test "--last prints the grid that the same seed's frames end with" with scenarios {
+  with_tool(() => {
+    row = printed_frames("--seed 7")[5].lines()[1].cut(' ').0 + "\n"
+    expect run_command("run endless --frames 5 --seed 7 --last").stdout == row
+    expect run_command("run endless --frames 5 --last").stdout != row
+  })
+}
+
 fn between(text: Str, start: Str, end: Str) -> Str {
   rest = text.cut_text(start).1 else panic("the text has this start")
   rest.cut_text(end).0

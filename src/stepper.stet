@@ -26,12 +26,22 @@ pub type Stepper {
   top: Int = 0,  // How far the page is scrolled.
   left: Int = 0,
 }
+  // It shows the frames that its program has for the seed on the screen.
+  claim if Run(@program, @timeline.current.seed) returns start { identical(@timeline.start, start) }
+  claim every method { identical(@program, old @program) }
+
+pub spec fn Stepper.seed(self) -> Int { @timeline.current.seed }
 
 pub fn Stepper.new(program: Program, seed: Int) -> Stepper {
+  claim identical(result.program, program) and result.seed() == seed
+
   Stepper { program, timeline: Timeline(program, seed) }
 }
 
 pub fn Stepper.show(edit self) {
+  // Only the n key changes the seed.
+  claim @seed() == (old self).seed() or ui.is_pressed(:char('n')) returned true
+
   @handle_keys()
   @keep_pace()
 

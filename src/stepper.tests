@@ -7,8 +7,8 @@ const left = "\u{1b}[D"
 
 type Player { stepper: Stepper, session: ui.Session }
 
-fn Player.new(source: Str, size: (Int, Int) = (80, 24)) -> Player {
-  Player { stepper: Stepper(parse(source), 1), session: ui.Session.new(size) }
+fn Player.new(source: Str, size: (Int, Int) = (80, 24), seed: Int = 1) -> Player {
+  Player { stepper: Stepper(parse(source), seed), session: ui.Session.new(size) }
 }
 
 fn Player.screen(edit self) -> tui.Frame {
@@ -59,6 +59,19 @@ test "e rushes to the end, and b and n begin again" {
   expect player.wait(10ms).starts_with("Frame 3: walk   finished")
   expect player.press("b").starts_with("Frame 0: the start, with seed 1\n")
   expect player.press("n").starts_with("Frame 0: the start, with seed 2\n")
+}
+
+test "b and Home keep the seed, and pause" {
+  begin = each("b", "\u{1b}[H")
+  var player = Player(endless, seed: 7)
+  expect player.press("{right} {begin}").starts_with("Frame 0: the start, with seed 7\n")
+  expect player.press("n{right}{begin}").starts_with("Frame 0: the start, with seed 8\n")
+  expect player.screen().text().contains("(now 8)")
+}
+
+test "the smallest seed follows the largest" {
+  var player = Player(walk, seed: Int.max_value())
+  expect player.press("n").starts_with("Frame 0: the start, with seed {Int.min_value()}\n")
 }
 
 test "a rush through a program that never ends still answers keys" {
