@@ -84,6 +84,14 @@ test "the seed decides the frames" with scenarios {
   })
 }
 
+test "negative and large seeds have their own luck" with scenarios {
+  with_tool(() => {
+    seeds = [0, 1, -1, (1 << 32) + 1, Int.max_value(), Int.min_value()]
+    expect Set.of(seeds.map(seed => printed_frames("--seed {seed}")[1..].join(""))).size
+      == seeds.size
+  })
+}
+
 test "each failure has a message and an exit code" with scenarios {
   with_tool(() => {
     write_file("ragged", "grid\n ab\n c")

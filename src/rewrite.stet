@@ -75,6 +75,9 @@ pub fn apply(rule: Rule, edit grid: Grid, edit rng: random.Rng) -> List<Patch> {
     result.size == 0 and grid == old grid
   }
 
+  // Luck chooses from a list that has each match exactly once.
+  claim before random.Rng.shuffle<Patch>(_, choices) { choices == find_matches(rule, old grid) }
+
   var candidates = find_matches(rule, grid)
   if candidates.is_empty() { return [] }
 

@@ -38,3 +38,18 @@ test "a symmetric pattern is chosen no more often than a lopsided one" {
   expect counts.keys().sorted() == ["abczz", "ayydd", "xbcdd"]
   expect counts.values().all(count => 350 <= count <= 450)
 }
+
+test "a symmetric pattern wins no more than its share of collisions" {
+  // All three want the middle cell. They look the same in eight, four and two of their facings.
+  rule =
+    sketch_rule(:everywhere, ". > x, a.a > ?y?, b. > ?z", Symmetry { rotates: true, mirrors: true })
+  counts = outcomes(rule, "#b# a.a")
+  expect counts.keys().sorted() == ["#b# axa", "#b# aya", "#b# aza"]
+  expect counts.values().all(count => 350 <= count <= 450)
+}
+
+test "each of many matches has the same chance, wherever it is and however it faces" {
+  counts = outcomes(sketch_rule(:once, ".. > xx", Symmetry { rotates: true }), "... ... ...")
+  expect counts.size == 12
+  expect counts.values().all(count => 70 <= count <= 130)
+}
