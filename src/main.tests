@@ -62,6 +62,10 @@ test "a wide grid has its marks under it" with scenarios {
     dots = ".".repeat(38)
     write_file("wide", "grid\n a{dots}\nrule r: once\n a -> b")
     expect run_command("run wide").stdout.contains("b{dots}\nChanges:\nA{dots}\n")
+
+    fewer = dots[1..]
+    write_file("narrower", "grid\n a{fewer}\nrule r: once\n a -> b")
+    expect run_command("run narrower").stdout.contains("b{fewer}   A{fewer}\n")
   })
 }
 
@@ -179,6 +183,24 @@ test "rules labels each of the eight facings as it's drawn" with scenarios {
   })
 }
 
+test "rules lists every rule in the order that they're written" with scenarios {
+  with_tool(() => {
+    write_file("path", run_command("example path").stdout)
+    expect run_command("rules path").stdout.lines().filter(line => line.has(':')) == [
+      "spread: everywhere, 16 different pairs",
+      "set out: once, 12 different pairs",
+      "arrive: once, 4 different pairs",
+      "walk: once, 12 different pairs",
+      "tidy up: everywhere, 3 different pairs",
+    ]
+
+    write_file("one", "grid\n a\nrule only : once\n a -> b")
+    expect run_command("rules one").stdout.starts_with("only: once, 1 pair\n")
+    write_file("bare", "grid\n a")
+    expect run_command("rules bare").stdout == "This program has no rules yet.\n"
+  })
+}
+
 fn screen_text(process: HostProcess) -> Text {
   var pane = tui.Pane.new(80, 24, 0)
   _ = pane.push(process.terminal_output().bytes)
@@ -195,6 +217,15 @@ test "step needs a terminal, and answers its keys" with scenarios {
     expect becomes_true(1s, () => screen_text(process).contains("A = fall (line 7)"))
     process.type_text("q")
     expect process.wait_for_exit(1s) == 0
+  })
+}
+
+test "a signal ends step as it does any other command" with scenarios {
+  with_tool(() => {
+    process = start_command("step endless", has_terminal: true)
+    expect becomes_true(1s, () => screen_text(process).starts_with("Frame 0"))
+    process.signal(:term)
+    expect process.wait_for_exit(5s) == 143
   })
 }
 

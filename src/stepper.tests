@@ -45,6 +45,28 @@ test "a character has the last color that it was given" {
     == [("o", :yellow), ("...", :red)]
 }
 
+test "each color is shown as itself" {
+  color = each(Color.all)
+  var player = Player("color {color.name} o\n{walk}")
+  expect "{player.screen().runs()[1][0].style.color}" == color.name
+}
+
+test "an arrow pauses, and so does reaching the end" {
+  var player = Player(walk)
+  expect not player.press(" " + each(left, right)).contains("playing")
+  _ = player.press("e")
+  _ = player.wait(10ms)
+  expect player.stepper.pace == :paused
+}
+
+test "End, Escape and the up and down arrows do what their letters do" {
+  (key, letter) = each(("\u{1b}[F", "e"), ("\u{1b}", "q"), ("\u{1b}[A", "w"), ("\u{1b}[B", "s"))
+  tall = "grid\n 1\n 2\n 3\n 4\n 5\n 6\n 7\n 8\n 9"
+  var by_key = Player(tall, (80, 6)), by_letter = Player(tall, (80, 6))
+  expect by_key.press("s{key}") == by_letter.press("s{letter}")
+  expect by_key.session.has_quit() == by_letter.session.has_quit()
+}
+
 test "space plays and pauses" {
   var player = Player(walk)
   expect player.press(" ").contains("playing")
