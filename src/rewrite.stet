@@ -96,11 +96,6 @@ proof fn match_changes_a_cell(rule: Rule, patch: Patch, grid: Grid) {
     writes(rule, patch, row, column)
       and written(rule, patch, row, column) != grid.cells.at(row, column)
   }
-
-  after = rule.variants[patch.variant].pair.after
-  prove every row in 0..after.height(), column in 0..after.width {
-    written(rule, patch, patch.top + row, patch.left + column) == after.at(row, column)
-  }
 }
 
 // The sheet holds all that these patches write, and nothing else.

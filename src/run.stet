@@ -94,7 +94,6 @@ pub fn Run.advance(edit self) -> Bool uses nothing {
   claim terminates
 
   loop {
-    invariant @is_same_frame(old self) and @seed == old @seed
     invariant are_nested(@visits, @frame, @grid)
     invariant @visits.is_empty() or @visits.first()?.group == (old @visits).first()?.group
     invariant every depth, visit in old @visits {

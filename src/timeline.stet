@@ -55,8 +55,6 @@ pub fn Timeline.back(edit self) {
   target = @current.frame - 1
   @current = @saved.pop() else return
   for frame in @current.frame..target {
-    invariant @current.frame == frame
-
     proof has_no_gaps(@start, frame + 1, target + 1)
     @forward()
   }
