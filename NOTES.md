@@ -21,6 +21,7 @@ GUIDE.txt defines the language. Beyond it:
 - A rule's pairs and their rotations are lettered A to Z, as `pictures rules` shows. Any more share the mark `*`, with `+` as its small letter.
 - Where patches share a cell that didn't change, it has the small letter of one of them.
 - `run` prints the marks under the grid when the two wouldn't fit in 80 columns. It prints no colors.
+- In `step`, Enter, Home, End and Escape do what →, `b`, `e` and `q` do, and ↑ and ↓ scroll. Stepping or beginning again pauses. After the largest seed, `n` goes to the smallest.
 - A `?` is part of its picture. It has to lie inside the grid, and `a? -> b?` has four different rotations.
 - The starting grid can't contain `?`, and locking a character that isn't in it is a mistake.
 - A character that's given two colors gets the later one.

@@ -28,17 +28,30 @@ It exits with 1 for a mistake in a program, and with 2 for a wrong command line,
 Each frame searches the whole grid. That's instant for a grid that fits on a screen. A whole maze of 101 by 101 takes about 2 seconds, and one of 201 by 201 about 30.
 
 ## What's proved
-Each time a rule is applied, for any rule, grid and seed:
-- The replacements all match the grid as it was. No two write to the same cell, and each is drawn in full.
-- A cell that none of them writes stays as it was, and a `?` writes nothing. A locked cell always has its starting character.
-- A rule that matches makes a replacement. `once` makes just one, and `everywhere` leaves out only a match that collides with one that it made.
-- A rule never holds two identical pairs of pictures, and each match is in the list to choose from exactly once.
+These hold for any program, grid and seed. Each says where its proof stops.
 
-Turning or mirroring a picture is also proved to put each cell in the right place.
+**Frames.** Each frame after the start is one application of one of the program's rules to the frame before, and looks different from it. When there's no next frame, the grid stays as it was. In an application:
+- The replacements all match the grid as it was. No two write to the same cell, and each is drawn in full.
+- A cell that none of them writes stays as it was, and a `?` writes nothing.
+- A rule that matches makes a replacement. `once` makes just one, and `everywhere` leaves out only a match that collides with one that it made.
+
+**Locks.** A cell is locked just when a `lock` lists its character or draws an x on it, and a locked cell always has its starting character. Splitting the file into lines and keywords is only tested.
+
+**Rotations.** A rule turns just when it says `rotate`, and mirrors just when it says `mirror`. It holds each of its pairs in every facing that was asked for, holds nothing else, and never holds the same pair twice. Each match is in the list that's shuffled exactly once. That the choice then comes out even is only tested, and so are labels such as "turned left".
+
+**Groups.** A group is of the kind that its word names. Once it's reached, a `repeat` goes on until nothing in it matches or it has had its count of rounds, and it never has more than that count. `first` and `random` change something if anything in them matches. The search for the next frame always ends, though a program may make frames forever. The order of a group's steps is only tested, and so is that `first` and `random` run just one.
+
+**Seeds.** `run` and `step` begin with the seed in their options, and only the `n` key changes it. For one program and seed, the frame with a given number is always the same, whether `run` prints it or `step` reaches it, forward or backward. A step moves by exactly one frame, except at either end. The compiler also checks that a run can't reach a clock, a file or any other source of chance. Reading the command line, `--frames`, `--last` and which key does what are only tested.
+
+**Marks.** Every cell that changed has the capital letter of the patch that wrote it, and no other cell has a capital. Each such letter has a line in the legend that names the rule. Small letters and the rest of that line are only tested.
+
+The proofs are about code that runs to its end, so they don't rule out a crash or running out of memory. They rely on the claims of Stet's own libraries.
 
 ## What's only tested
-- Reading a program, including which cells it locks and which ways each rule faces.
-- That the random choice among matches is even.
-- That groups run in the right order, and repeat until nothing matches. `repeat` and `first` are compared with a simple model.
-- That the same seed gives the same frames, forward or backward. The compiler also checks that a run can't reach a clock, a file or any other source of chance.
-- The marks, the printed frames and the stepping screen.
+Besides the jobs named above:
+- Reading the pictures of grids and rules, how groups nest, their counts, colors, and the messages for mistakes. Generated trees of rules and groups are written out and read back.
+- Whole runs of nested `repeat`, `first` and `random`, which are compared with a simple model. That `random` chooses evenly is counted over many seeds.
+- Laying out the printed frames and the stepping screen. The two are compared with each other for several seeds.
+
+## What's checked as it runs
+A cell that's read or written has to be inside its picture, the two pictures of a pair have to be the same size, and no number may overflow. Where the compiler can't prove one of those, it's checked, and the program stops if it fails.
