@@ -179,6 +179,16 @@ fn Visit.next_step(edit self, frame: Int, edit rng: random.Rng) -> Step? {
     @work_left(frame) + work(step) <= (old self).work_left(frame)
   }
 
+  // A round hands out its steps one at a time. There are only new ones in a round that's counted,
+  // and a `repeat` neither begins the next round nor ends while it has some left.
+  claim if @round == old @round {
+    old @waiting == if result is some(step) { @waiting + [step] } else { @waiting }
+  } else {
+    @round == old @round + 1 and (old @round == 0 or (old @waiting).is_empty())
+  }
+
+  claim if result is none and @group.kind is :repeat(_) { @waiting.is_empty() }
+
   // An idle round keeps each step until it's returned.
   claim every step in @group.steps {
     if @is_idle(frame) and (not (old self).is_idle(frame) or (old @waiting).has(step)) {
