@@ -66,9 +66,14 @@ spec fn Visit.must_go_on(self, grid: Grid) -> Bool {
   @group.kind == :repeat(none) and @group.has_match(grid)
 }
 
+// It hasn't changed anything yet, and something in it matches.
+spec fn Visit.owes_frame(self, frame: Int, grid: Grid) -> Bool {
+  (@round == 0 or @is_idle(frame)) and @group.has_match(grid)
+}
+
 pub fn Run.new(program: Program, seed: Int) -> Run uses nothing {
   claim result.seed == seed and result.frame == 0 and result.grid == program.grid
-  claim result.visits is [visit] and visit.group.steps == program.steps
+  claim result.visits is [visit] and visit.group.steps == program.steps and visit.round == 0
 
   top = Group { kind: :repeat(1), steps: program.steps }
   Run { seed, grid: program.grid, visits: [Visit { group: Frozen.of(top) }], rng: random.new(seed) }
@@ -82,6 +87,9 @@ pub fn Run.advance(edit self) -> Bool uses nothing {
   claim every depth, visit in old @visits {
     if visit.must_go_on(old @grid) { result and @visits.get(depth)?.group == visit.group }
   }
+
+  // A program doesn't finish at its start while one of its rules matches.
+  claim if (old @visits).first() is some(top) and top.owes_frame(old @frame, old @grid) { result }
 
   // A frame's rule is inside every group that's under way. The outermost is the whole program.
   claim if result and @change is some(change) {
@@ -98,6 +106,10 @@ pub fn Run.advance(edit self) -> Bool uses nothing {
     invariant @visits.is_empty() or @visits.first()?.group == (old @visits).first()?.group
     invariant every depth, visit in old @visits {
       if visit.must_go_on(@grid) { @visits.get(depth)?.group == visit.group }
+    }
+
+    invariant if (old @visits).first() is some(top) and top.owes_frame(@frame, @grid) {
+      @visits.first() is some(now) and now.owes_frame(@frame, @grid)
     }
 
     decreases @visits.sum(visit => visit.work_left(@frame))
