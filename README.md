@@ -37,19 +37,19 @@ These hold for any program, grid and seed. Each says where its proof stops.
 
 **Locks.** A cell is locked just when a `lock` lists its character or draws an x on it, and a locked cell always has its starting character. Splitting the file into lines and keywords is only tested.
 
-**Rotations.** A rule turns just when it says `rotate`, and mirrors just when it says `mirror`. It holds each of its pairs in every facing that was asked for, holds nothing else, and never holds the same pair twice. Each match is in the list that's shuffled exactly once. That the choice then comes out even is only tested, and so are labels such as "turned left".
+**Rotations.** A rule turns just when it says `rotate`, and mirrors just when it says `mirror`. It holds each of its pairs in every facing that was asked for, holds nothing else, and never holds the same pair twice. Luck chooses from a list that has each match exactly once. That the choice then comes out even is only tested, and so are labels such as "turned left".
 
-**Groups.** A group is of the kind that its word names. Once it's reached, a `repeat` goes on until nothing in it matches or it has had its count of rounds, and it never has more than that count. `first` and `random` change something if anything in them matches. The search for the next frame always ends, though a program may make frames forever. The order of a group's steps is only tested, and so is that `first` and `random` run just one.
+**Groups.** A program makes a frame if any of its rules matches the starting grid. A group is of the kind that its word names. Once it's reached, a `repeat` goes on until nothing in it matches or it has had its count of rounds, and it never has more than that count. `first` and `random` change something if anything in them matches. The search for the next frame always ends, though a program may make frames forever. That every step of a program or a `repeat` gets its turn, in order, is only tested. So is which step `first` or `random` runs, and that it's just one.
 
-**Seeds.** `run` and `step` begin with the seed in their options, and only the `n` key changes it. For one program and seed, the frame with a given number is always the same, whether `run` prints it or `step` reaches it, forward or backward. A step moves by exactly one frame, except at either end. The compiler also checks that a run can't reach a clock, a file or any other source of chance. Reading the command line, `--frames`, `--last` and which key does what are only tested.
+**Seeds.** `run` and `step` begin with the seed in their options, and only the `n` key changes it. For one program and seed, the frame with a given number is always the same, whether `run` prints it or `step` reaches it, forward or backward. A step moves by exactly one frame, except at either end. The compiler also checks that a run can't reach a clock, a file or any other source of chance. That another seed gives other luck is only tested, and so are reading the command line, `--frames`, `--last` and which key does what.
 
-**Marks.** Every cell that changed has the capital letter of the patch that wrote it, and no other cell has a capital. Each such letter has a line in the legend that names the rule. Small letters and the rest of that line are only tested.
+**Marks.** Every cell that changed has the capital letter of the patch that wrote it, and no other cell has a capital. Each such letter has a line in the legend that names the rule. If a rule has more than 26 pairs, counting their rotations, those after Z share `*` in place of a capital. Small letters and the rest of that line are only tested.
 
 The proofs are about code that runs to its end, so they don't rule out a crash or running out of memory. They rely on the claims of Stet's own libraries.
 
 ## What's only tested
 Besides the jobs named above:
-- Reading the pictures of grids and rules, how groups nest, their counts, colors, and the messages for mistakes. Generated trees of rules and groups are written out and read back.
+- Reading the pictures of grids and rules, that no rule in the file is left out, how groups nest, their counts, colors, and the messages for mistakes. Generated trees of rules and groups are written out and read back.
 - Whole runs of nested `repeat`, `first` and `random`, which are compared with a simple model. That `random` chooses evenly is counted over many seeds.
 - Laying out the printed frames and the stepping screen. The two are compared with each other for several seeds.
 
