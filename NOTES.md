@@ -3,7 +3,9 @@
 ## Open questions
 - **Where are cells "marked to be left alone": in a rule, or on the grid?** Both work. A `?` in an after picture leaves that cell alone, and `lock` protects cells of the grid from every rule. A `?` speaks only for its own replacement, so another one in the same frame may write there.
 - **Is drawing a character over itself a write?** Yes, so two replacements that both redraw a cell aren't made together. It isn't a change, so a locked cell allows it.
-- **When are two rotations identical?** When their before pictures are the same and their after pictures are too. So `aa -> ab` keeps its half turn, which does something else.
+- **When are two rotations identical?** When their before pictures are the same and their after pictures are too. So `aa -> ab` keeps its half turn, which does something else. But rotations that only have the same effect stay apart too, and each gets a chance: `a? -> b?` is chosen four times as often as `c -> d`, and `aba -> ax?` twice as often as `aba -> axa`. The other choice is to count matches that make the same change as one.
+- **Is it enough to mark the rule, once it has more than 26 pairs and rotations?** The rest share `*`, so in a Game of Life most marks name the rule but not the pair. The other choice is to letter just the pairs that each frame uses, and then a pair's letter would differ from frame to frame.
+- **How large a grid has to be quick?** One that fits on a screen. Each frame searches the whole grid, so a maze that's twice as wide and tall takes up to 16 times as long. The other choice is to search again only around the cells that changed.
 - **Should it speak Spanish?** The spec doesn't say. Keywords, messages and the guide are in plain English. Names, comments and pictures may use letters such as ñ.
 
 ## Rules that must always hold
