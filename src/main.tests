@@ -116,6 +116,40 @@ test "each failure has a message and an exit code" with scenarios {
   })
 }
 
+// Every command that reads a program refuses this one, in these words.
+fn expect_refused(source: Str, line: Int, message: Str) {
+  write_file("a.txt", source)
+  for command in ["run", "step", "rules"] {
+    expect run_command("{command} a.txt")
+      == CommandResult { exit_code: 1, stderr: "pictures: a.txt, line {line}: {message}\n" }
+  }
+}
+
+test "an arrow with one picture is told which side is missing" with scenarios {
+  (source, line, side) = each(
+    ("grid\n  a.\n  b.\nrule slide: once\n  a. -> .a\n  b. ->\n", 6, "after"),
+    ("grid\n  o.\nrule rub out: once\n  o -> \n", 4, "after"),
+    ("grid\n  o.\nrule appear: once\n  -> o\n", 4, "before"),
+  )
+  with_tool(
+    () => expect_refused(
+      source,
+      line,
+      "this row of the {side} picture is missing. Draw an empty cell as '.', and not as a space",
+    )
+  )
+}
+
+test "a picture can look like an arrow" with scenarios {
+  with_tool(() => {
+    write_file(
+      "a.txt",
+      "grid\n  ->.\nrule fly: once\n  ->. -> .->\nrule turn back: once\n  -> -> <-\n",
+    )
+    expect run_command("run a.txt --last") == CommandResult { stdout: ".<-\n" }
+  })
+}
+
 test "a reader that goes away ends the tool with 141" with scenarios {
   with_tool(() => {
     process = start_command("run drop")
