@@ -329,7 +329,22 @@ fn parse_drawings(lines: [Block]) -> List<Drawing> {
   drawings
 }
 
+// The line is these two rows with an arrow between them, or with no arrow at all.
+spec fn draws(line: Block, before: [Char], after: [Char]) -> Bool {
+  words = line.text.words().list()
+  (if words.has(arrow) { words.size == 3 and words[1] == arrow } else { words.size == 2 })
+    and before == words[0].char_list()
+    and after == words[words.size - 1].char_list()
+}
+
 fn parse_drawing(lines: [Block]) -> Drawing {
+  // The pictures are as they were drawn, and an arrow with one picture isn't taken for the other.
+  claim if succeeds {
+    result.pair.before.height() == lines.size and every at, line in lines {
+      draws(line, result.pair.before.rows[at], result.pair.after.rows[at])
+    }
+  }
+
   var has_arrow = false
   for line in lines {
     if not parse_pair_row(line).has_arrow { continue }

@@ -163,6 +163,45 @@ test "mistakes in a rule" {
   expect_mistake("rule r: once| a -> b| c dd", 3, "this row is 2 wide")
 }
 
+// The ways to draw an arrow with one picture.
+table HalfRow  | text: Str   | missing: Str {
+  no_after     | "ab ->"     | "after"
+  blank_after  | "ab\t->   " | "after"
+  two_arrows   | "-> ->"     | "after"
+  no_before    | "-> cd"     | "before"
+  blank_before | "   -> cd"  | "before"
+}
+
+// A row that's none is drawn in full.
+data PairPlan { above: List<HalfRow?>, arrow_row: HalfRow?, below: List<HalfRow?> }
+
+test "any rule is told its top missing picture, until all are drawn" (
+  first: PairPlan,
+  rest: List<PairPlan>,
+  is_in_group: Bool,
+) {
+  var lines: List<Text> = ["grid", " ab"], repairs = List<(Int, HalfRow, Text)>()
+  lines += if is_in_group { ["repeat", " rule r: once"] } else { ["rule r: once"] }
+  for pair in [first] + rest.first_items(2) {
+    for at, row in pair.above + [pair.arrow_row] + pair.below {
+      whole = if at == pair.above.size { "ab -> cd" } else { "ab    cd" }
+      lines.push("  {row?.text else whole}")
+      if row is some(half) { repairs.push((lines.size, half, "  {whole}")) }
+    }
+
+    lines.push("")
+  }
+
+  for (line, half, whole) in repairs {
+    expect_mistake(lines.join("\n"), line, "this row of the {half.missing} picture is missing")
+    lines[line - 1] = whole
+  }
+
+  pair = parse(lines.join("\n")).rules()[0].variants[0].pair
+  height = first.above.size + 1 + first.below.size
+  expect pair == Pair { before: sketch("ab ".repeat(height)), after: sketch("cd ".repeat(height)) }
+}
+
 test "a damaged program is read, or is refused at one of its lines" (damage: List<(u16, Char?)>) {
   var symbols = sample.char_list()
   for (position, replacement) in damage.first_items(4) {
