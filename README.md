@@ -25,7 +25,9 @@ Build it with `stet build -o tmp/pictures`, and put tmp/pictures on your PATH. T
 
 It exits with 1 for a mistake in a program, and with 2 for a wrong command line, a file that it can't read, or `step` with no terminal.
 
-Each frame searches the whole grid. That's instant for a grid that fits on a screen. A whole maze of 101 by 101 takes about 2 seconds, and one of 201 by 201 about 30.
+## Limits
+- In a rule, a picture's row can be exactly `->` only on the arrow's row, as in `-> -> <-`. On any other row it's taken for an arrow with a picture missing.
+- Each frame searches the whole grid. That's instant for a grid that fits on a screen. A whole maze of 101 by 101 takes about 2 seconds, and one of 201 by 201 about 30.
 
 ## What's proved
 These hold for any program, grid and seed. Each says where its proof stops.

@@ -10,18 +10,16 @@ pub data Block { line: Int, text: Text, follows_blank: Bool, children: List<Bloc
 
 pub fn Block.mistake(self, message: Str) -> Mistake { Mistake { line: @line, message } }
 
+// A line that doesn't line up with any earlier one, and the outline as far as that line.
+pub data Stray { line: Int, above: List<Block> }
+
 type Line { indent: Text, block: Block }
 
 pub fn read_blocks(source: Str) -> List<Block> {
   // Some editors save ñ as an n and a tilde, which would take two cells.
   var lines = read_lines(unicode.nfc(source.trim_prefix(byte_order_mark)))
   blocks = take_blocks(edit lines)
-  if lines.first() is some(stray) {
-    fail stray.block.mistake(
-      "this line doesn't line up with the ones above it. Check the spaces and tabs at its start"
-    )
-  }
-
+  if lines.first() is some(stray) { fail Stray { line: stray.block.line, above: blocks } }
   blocks
 }
 

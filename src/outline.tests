@@ -16,9 +16,9 @@ test "a comment is dropped, and doesn't count as a blank line" {
 }
 
 test "a line has to line up with an earlier one" {
-  expect read_blocks("a\n    b\n  c") fails Mistake { line: 3, .. }
-  expect read_blocks("a\n\tb\n    c") fails Mistake { line: 3, .. }
-  expect read_blocks("  a\nb") fails Mistake { line: 2, .. }
+  expect read_blocks("a\n    b\n  c") fails Stray { line: 3, .. }
+  expect read_blocks("a\n\tb\n    c") fails Stray { line: 3, .. }
+  expect read_blocks("  a\nb") fails Stray { line: 2, .. }
 }
 
 test "accents are joined to their letters, and invisible characters are refused" {

@@ -2,7 +2,7 @@
 // messages are for a beginner with nobody to ask, so each says how to put the mistake right.
 import unicode
 import ./grid { Grid }
-import ./outline { Block, Mistake }
+import ./outline { Block, Mistake, Stray }
 import ./picture { Picture, wildcard }
 import ./program { Color, Group, GroupKind, Program, Rounds, Step }
 import ./rule { Drawing, Mode, Pair, Rule, Symmetry }
@@ -19,7 +19,15 @@ pub fn parse(source: Str) -> Program {
 
   var start: Picture? = none, lock_blocks = List<Block>(), steps = List<Step>()
   var colors = Map<Char, Color>()
-  blocks = outline.read_blocks(source)
+  blocks = outline.read_blocks(source) catch Stray(stray) {
+    // Drawing a before picture's top row as spaces indents it, and then the next row looks stray.
+    for row in trailing_rule_rows(stray.above) { expect_both_pictures(row) }
+    fail Mistake {
+      line: stray.line,
+      message: "this line doesn't line up with the ones above it. Check the spaces and tabs at its start",
+    }
+  }
+
   for at, block in blocks {
     invariant lock_blocks == blocks[..at].filter(each => keyword(each) == "lock")
 
@@ -40,6 +48,12 @@ pub fn parse(source: Str) -> Program {
   Program { grid: Grid(cells, parse_locks(lock_blocks, cells)), steps, colors }
 }
 
+// The rows of the rule that these blocks end with, if they end with one.
+fn trailing_rule_rows(blocks: [Block]) -> [Block] {
+  last = blocks.last() else return []
+  if keyword(last) == "rule" { last.children } else { trailing_rule_rows(last.children) }
+}
+
 fn keyword(block: Block) -> Str { block.text.cut(' ').0 }
 fn after_keyword(block: Block) -> Str? { block.text.cut(' ').1 }
 
@@ -55,8 +69,14 @@ fn rows_under(block: Block) -> [Block] {
     fail block.mistake("'{keyword(block)}' needs a picture under it, indented")
   }
 
-  for row in block.children {
+  for at, row in block.children {
     if row.children.first() is some(crooked) {
+      // A row also looks crooked if its before picture was drawn as spaces.
+      if keyword(block) == "rule" {
+        for above in block.children[..at + 1] { expect_both_pictures(above) }
+        expect_both_pictures(crooked)
+      }
+
       fail crooked.mistake(
         "the rows of a picture have to line up. Draw an empty cell as '.', and not as a space"
       )
@@ -376,6 +396,7 @@ fn parse_drawing(lines: [Block]) -> Drawing {
 type PairRow { before: Text, after: Text, has_arrow: Bool }
 
 fn parse_pair_row(line: Block) -> PairRow {
+  expect_both_pictures(line)
   match line.text.words().list() {
     [before, after] => PairRow { before, after, has_arrow: false }
     [before, middle, after] if middle == arrow => PairRow { before, after, has_arrow: true }
@@ -383,4 +404,16 @@ fn parse_pair_row(line: Block) -> PairRow {
       "draw the before and after pictures side by side, with spaces only between them, as in 'o. {arrow} .o'"
     )
   }
+}
+
+fn expect_both_pictures(line: Block) {
+  side = match line.text.words().list() {
+    [_, second] if second == arrow => "after"
+    [first, _] if first == arrow => "before"
+    else => return
+  }
+
+  fail line.mistake(
+    "this row of the {side} picture is missing. Draw an empty cell as '.', and not as a space"
+  )
 }

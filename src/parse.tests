@@ -157,10 +157,24 @@ test "mistakes in a rule" {
   expect_mistake("rule r: once rotat", 1, "don't know 'rotat'")
   expect_mistake("rule r: once", 1, "needs a picture")
   expect_mistake("rule r: once| a->b", 2, "side by side")
+  expect_mistake("rule r: once| {each("->", "a b ->", "-> a b")}", 2, "side by side")
   expect_mistake("rule r: once| a b", 2, "put '->'")
   expect_mistake("rule r: once| a -> b| c -> d", 3, "leave a blank line")
   expect_mistake("rule r: once| a -> bb", 2, "after picture is 2 wide")
   expect_mistake("rule r: once| a -> b| c dd", 3, "this row is 2 wide")
+}
+
+test "a before picture that's drawn as spaces is missing, though its row is out of line" {
+  expect_mistake("rule r: once|   -> o| o    .", 2, "before picture is missing")
+  expect_mistake("rule r: once| o    .|   -> o", 3, "before picture is missing")
+  expect_mistake("rule r: once| o ->|   -> o", 2, "after picture is missing")
+}
+
+test "other lines that are out of line are told so" {
+  expect_mistake("rule r: once| o -> .|      o", 3, "rows of a picture have to line up")
+  expect_mistake("rule r: once|   o -> .| . o", 3, "doesn't line up with the ones above")
+  expect_mistake("grid| ab|  -> o", 3, "rows of a picture have to line up")
+  expect_mistake("grid|  -> o| ab", 3, "doesn't line up with the ones above")
 }
 
 // The ways to draw an arrow with one picture.
