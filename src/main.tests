@@ -150,6 +150,37 @@ test "a picture can look like an arrow" with scenarios {
   })
 }
 
+test "a semicolon in a picture is a mistake" with scenarios {
+  (source, line) = each(
+    ("grid\n  o;.\n  .;.\nrule fall: once\n  o -> .\n  .    o\n", 2),
+    ("grid\n  o.\nrule wink: once\n  o. -> o;\n", 4),
+    ("grid\n  o.\nlock\n  x.;x\nrule fill: once\n  . -> o\n", 4),
+  )
+  message = "a picture can't have a semicolon in it. Choose another character, or put a space before it to begin a comment"
+  with_tool(() => expect_refused(source, line, message))
+}
+
+test "a comment needs a space before it only after a picture's row" with scenarios {
+  source = """
+    grid;the start
+      oo. ; top;row
+      ;..
+      ...\t;bottom
+    lock;one cell
+      x.. ;this one
+      ...
+    repeat;forever
+      rule fall: everywhere;all
+        o -> . ;leaves ->
+        .    o
+
+    """
+  with_tool(() => {
+    write_file("a.txt", source)
+    expect run_command("run a.txt --last") == CommandResult { stdout: "o..\n.o.\n" }
+  })
+}
+
 test "a reader that goes away ends the tool with 141" with scenarios {
   with_tool(() => {
     process = start_command("run drop")
