@@ -216,6 +216,57 @@ test "any rule is told its top missing picture, until all are drawn" (
   expect pair == Pair { before: sketch("ab ".repeat(height)), after: sketch("cd ".repeat(height)) }
 }
 
+// A program with every kind of line, and whether each is a row of a picture.
+const line_kinds: List<(Text, Bool)> = [
+  ("grid", false),
+  ("  #ñ. ", true),
+  ("  #..\t", true),
+  ("lock # ñ", false),
+  ("lock", false),
+  ("\t..x \u{c}", true),
+  ("\t...", true),
+  ("color red ñ", false),
+  ("rule wink: once", false),
+  ("  ñ. -> ñ-", true),
+  ("repeat 10", false),
+  ("  first", false),
+  ("    random", false),
+  ("      rule fall: everywhere, mirror", false),
+  ("        ñ?\t.?", true),
+  ("        ?. -> ?ñ", true),
+  ("", false),
+  ("        -> -> <-", true),
+]
+
+type Reading = accepted(Program) | refused(Mistake)
+
+fn read_with_line(at: Int, text: Str) -> Reading {
+  var lines = line_kinds.map(kind => kind.0)
+  lines[at] = text
+  :accepted(parse(lines.join("\n")) catch mistake { return :refused(mistake) })
+}
+
+test "a semicolon anywhere begins a comment, unless it would cut a row short" (note: Text) {
+  expect read_with_line(0, "grid") is :accepted(_)
+
+  rest = note.replace("\n", ";")
+  for at, (line, is_row) in line_kinds {
+    var kept = ""
+    for symbol in line.chars {
+      kept.push_char(symbol)
+      reading = read_with_line(at, "{kept};{rest}")
+      if is_row and symbol is not ' ' | '\t' {
+        expect reading is :refused(mistake)
+          and mistake.line == at + 1
+          and mistake.message.contains("semicolon")
+      } else {
+        // A line that's all comment isn't a blank line, which would end a pair.
+        expect reading == read_with_line(at, if kept.is_blank() { ";" } else { kept })
+      }
+    }
+  }
+}
+
 test "a damaged program is read, or is refused at one of its lines" (damage: List<(u16, Char?)>) {
   var symbols = sample.char_list()
   for (position, replacement) in damage.first_items(4) {
