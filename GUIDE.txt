@@ -26,9 +26,13 @@ Now try these:
     pictures run rain.txt      print every frame
     pictures rules rain.txt    show every way that the rules can face
 
-Lines that are indented belong to the line above them. A semicolon (;) begins
-a comment. Pictures can use any character that's one cell wide, except a space
-and a semicolon. A dot isn't special. It just looks empty.
+Lines that are indented belong to the line above them. Pictures can use any
+character that's one cell wide, except a space and a semicolon. A dot isn't
+special. It just looks empty.
+
+A semicolon (;) begins a comment. After a row of a picture, it needs a space or
+a tab before it. A line that begins with a semicolon is all comment, even if
+it's indented or between the rows of a picture.
 
 
 READING A FRAME

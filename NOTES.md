@@ -17,6 +17,7 @@
 6. A group that repeats goes on until nothing in it matches, and then stops.
 7. Every cell that changed is marked with the rule that changed it.
 8. An arrow with a picture on just one side is never taken for a picture, and I'm told which side is missing.
+9. A comment never cuts a row of my picture short unless I put a space or a tab before it.
 
 ## Other rules
 GUIDE.txt defines the language. Beyond it:
@@ -27,6 +28,7 @@ GUIDE.txt defines the language. Beyond it:
 - In `step`, Enter, Home, End and Escape do what →, `b`, `e` and `q` do, and ↑ and ↓ scroll. Stepping or beginning again pauses. After the largest seed, `n` goes to the smallest.
 - A `?` is part of its picture. It has to lie inside the grid, and `a? -> b?` has four different rotations.
 - A rule's row of just two words lacks its after picture if the second is `->`, or else its before picture if the first is. The top such row is reported, even if spaces in the picture's place put it out of line with the other rows.
+- Only a line's first `;` counts. One that touches a picture's row is reported ahead of that row's width or its missing picture.
 - The starting grid can't contain `?`, and locking a character that isn't in it is a mistake.
 - A character that's given two colors gets the later one.
 - Programs are UTF-8, with either kind of line ending, and are indented by spaces or tabs.

@@ -27,6 +27,7 @@ It exits with 1 for a mistake in a program, and with 2 for a wrong command line,
 
 ## Limits
 - In a rule, a picture's row can be exactly `->` only on the arrow's row, as in `-> -> <-`. On any other row it's taken for an arrow with a picture missing.
+- A line that begins with `;`, after any indentation, is a comment, even between a picture's rows. So a row that begins with one is left out, with no warning.
 - Each frame searches the whole grid. That's instant for a grid that fits on a screen. A whole maze of 101 by 101 takes about 2 seconds, and one of 201 by 201 about 30.
 
 ## What's proved

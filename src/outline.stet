@@ -6,7 +6,13 @@ const byte_order_mark = "\u{feff}"
 pub data Mistake { line: Int, message: Text }
 
 // A line, with the lines that are indented under it.
-pub data Block { line: Int, text: Text, follows_blank: Bool, children: List<Block> = [] }
+pub data Block {
+  line: Int,
+  text: Text,
+  follows_blank: Bool,
+  touches_comment: Bool,  // It had a comment with no space or tab before it.
+  children: List<Block> = [],
+}
 
 pub fn Block.mistake(self, message: Str) -> Mistake { Mistake { line: @line, message } }
 
@@ -26,11 +32,17 @@ pub fn read_blocks(source: Str) -> List<Block> {
 fn read_lines(source: Str) -> Deque<Line> {
   var lines = Deque<Line>(), follows_blank = false
   for index, whole in source.lines() {
-    (code, _) = whole.cut(';')
+    (code, comment) = whole.cut(';')
     if whole.is_blank() { follows_blank = true }
     if code.is_blank() { continue }
 
-    block = Block { line: index + 1, text: code.words().list().join(" "), follows_blank }
+    block = Block {
+      line: index + 1,
+      text: code.words().list().join(" "),
+      follows_blank,
+      touches_comment: comment is not none and not (code.ends_with(" ") or code.ends_with("\t")),
+    }
+
     if block.text.chars.first_where(symbol => is_invisible(symbol)) is some(symbol) {
       fail block.mistake(
         "there's an invisible character here (U+{Int(symbol).hex(4).upper_ascii()}). Type the line again"

@@ -86,6 +86,14 @@ fn rows_under(block: Block) -> [Block] {
   block.children
 }
 
+fn expect_no_semicolon(row: Block) {
+  if row.touches_comment {
+    fail row.mistake(
+      "a picture can't have a semicolon in it. Choose another character, or put a space before it to begin a comment"
+    )
+  }
+}
+
 // `part` picks this picture's half of a line, where the line has two.
 fn parse_picture(lines: [Block], part: fn(Block) -> Text fails Mistake) -> Picture {
   claim if succeeds {
@@ -100,6 +108,7 @@ fn parse_picture(lines: [Block], part: fn(Block) -> Text fails Mistake) -> Pictu
       part(lines[at]) returns text and rows[at] == text.char_list()
     }
 
+    expect_no_semicolon(line)
     row = part(line).char_list()
     if row.has(' ') {
       fail line.mistake("a picture can't have spaces in it. Draw an empty cell as '.'")
@@ -407,6 +416,7 @@ fn parse_pair_row(line: Block) -> PairRow {
 }
 
 fn expect_both_pictures(line: Block) {
+  expect_no_semicolon(line)  // A semicolon may be why a picture seems to be missing.
   side = match line.text.words().list() {
     [_, second] if second == arrow => "after"
     [first, _] if first == arrow => "before"

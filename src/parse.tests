@@ -216,6 +216,13 @@ test "any rule is told its top missing picture, until all are drawn" (
   expect pair == Pair { before: sketch("ab ".repeat(height)), after: sketch("cd ".repeat(height)) }
 }
 
+test "a semicolon is reported ahead of a missing picture, even in a row that's out of line" {
+  expect_mistake("rule r: once| o ->;", 2, "semicolon")
+  expect_mistake("rule r: once|   -> o;| o    .", 2, "semicolon")
+  expect_mistake("rule r: once| o    .|   -> o;", 3, "semicolon")
+  expect_mistake("rule r: once| o -> ;", 2, "after picture is missing")
+}
+
 // A program with every kind of line, and whether each is a row of a picture.
 const line_kinds: List<(Text, Bool)> = [
   ("grid", false),
