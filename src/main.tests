@@ -285,6 +285,15 @@ test "step needs a terminal, and answers its keys" with scenarios {
   })
 }
 
+test "step says that it has no keyboard when its input is a pipe" with scenarios {
+  with_tool(() => {
+    process = start_command("step drop", piped_input: "\n".bytes, has_terminal: true)
+    expect process.wait_for_exit(1s) == 2
+    expect process.terminal_output()
+      == "pictures: can't step here: there's no terminal to read keys from or to draw on. 'pictures run' prints the frames\r\n"
+  })
+}
+
 test "a signal ends step as it does any other command" with scenarios {
   with_tool(() => {
     process = start_command("step endless", has_terminal: true)
