@@ -79,12 +79,19 @@ fn print_frames(program: Program, options: RunOptions) {
   }
 }
 
+fn cannot_step(reason: Str) -> Failure {
+  Failure { exit_code: 2, message: "can't step here: {reason}. 'pictures run' prints the frames" }
+}
+
 fn step_through(program: Program, seed: Int) {
+  // For input from a pipe or a file, `full_screen` would only say "invalid".
+  if not Terminal.is_terminal(:input) { fail cannot_step("{terminal.NoTerminal {}}") }
+
   var stepper = Stepper(program, seed)
   (_, received) = terminal.full_screen(grace: 2s, screen => with ScreenIo = screen.io() {
     ui.run_without_undo((edit provider) => with ui.View = edit provider { stepper.show() })
   }) catch e {
-    fail Failure { exit_code: 2, message: "can't step here: {e}. 'pictures run' prints the frames" }
+    fail cannot_step("{e}")
   }
 
   if received is some(signal) { Signals.exit_with_signal(signal) }
