@@ -66,6 +66,10 @@ You can add either or both of these, as in "rule dig: once, rotate":
 Turns that look exactly the same count as one, so "aba -> aca" has two ways to
 face and not four. Every match has the same chance of being chosen.
 
+Two turns are the same only if both of their pictures are, and a ? (see below)
+is part of its picture. So "a? -> b?" has four ways to face, and each gets its
+own chance, though they all do the same thing.
+
 "everywhere" finds its matches before it changes anything. If two want to write
 to the same cell, luck decides, and the loser isn't made at all.
 
@@ -89,6 +93,9 @@ all four sides at once. With "o. -> oo", each o would grow on just one side.
 
     rule grow: everywhere, rotate
       o. -> ?o
+
+A ? speaks only for its own patch, and another patch may still change that cell.
+If an "everywhere" rule has both "ab -> x?" and "b -> y", it turns ab into xy.
 
 To protect cells from every rule, lock them. Rules can still see a locked cell,
 but a patch that would change one doesn't match.

@@ -24,6 +24,10 @@ test "a rule can see a locked cell and redraw it, but can't change it" {
   expect corners("ab > cb", locked_right) == [(0, 0)]
 }
 
+test "rotations that differ only in where a wildcard lies each match" {
+  expect corners("a? > b?", unlocked("... .a. ..."), rotates: true).size == 4
+}
+
 test "a symmetric pattern matches once at each place" {
   expect corners("a > b", unlocked("a"), rotates: true) == [(0, 0)]
   expect corners("aa > bb", unlocked("aa"), rotates: true) == [(0, 0)]

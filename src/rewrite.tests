@@ -1,5 +1,5 @@
 import ./rule { Symmetry }
-import ./sketches { sketch_rule, unlocked }
+import ./sketches { sketch, sketch_rule, unlocked }
 
 // How often each grid results from applying the rule, over 1,200 seeds.
 fn outcomes(rule: Rule, start: Str) -> Map<Text, Int> {
@@ -30,6 +30,16 @@ test "replacements may share a wildcard's cell, but not one that they redraw" {
   expect everywhere("o. > ?x, .o > x?", ".o.") == ["xox"]
   expect everywhere("o. > ox, .o > xo", ".o.") == [".ox", "xo."]
   expect everywhere("aa > b?", "aaaa") == ["bbba"]
+}
+
+test "a wildcard doesn't protect its cell from another replacement" {
+  expect everywhere("ab > x?, b > y", "ab") == ["xy"]
+}
+
+test "two replacements can't both redraw a locked cell" {
+  var grid = Grid(sketch(".#."), sketch(".x.")), rng = random.new(each(0..8))
+  _ = apply(sketch_rule(:everywhere, "#. > #o, .# > o#"), edit grid, edit rng)
+  expect grid.cells == sketch("o#.") or grid.cells == sketch(".#o")
 }
 
 test "a symmetric pattern is chosen no more often than a lopsided one" {
