@@ -40,6 +40,8 @@ These hold for any program, grid and seed. Each says where its proof stops.
 
 **Locks.** A cell is locked just when a `lock` lists its character or draws an x on it, and a locked cell always has its starting character. Splitting the file into lines and keywords is only tested.
 
+**Pairs.** When a pair's rows are accepted, its before picture is their first words and its after picture is their last. No such row is an arrow with a picture on just one side. Finding those rows in the file is only tested, and so are accepting the right ones and saying which side is missing.
+
 **Rotations.** A rule turns just when it says `rotate`, and mirrors just when it says `mirror`. It holds each of its pairs in every facing that was asked for, holds nothing else, and never holds the same pair twice. Luck chooses from a list that has each match exactly once. That the choice then comes out even is only tested, and so are labels such as "turned left".
 
 **Groups.** A program makes a frame if any of its rules matches the starting grid. A group is of the kind that its word names. Once it's reached, a `repeat` goes on until nothing in it matches or it has had its count of rounds, and it never has more than that count. `first` and `random` change something if anything in them matches. The search for the next frame always ends, though a program may make frames forever. That every step of a program or a `repeat` gets its turn, in order, is only tested. So is which step `first` or `random` runs, and that it's just one.
@@ -52,7 +54,9 @@ The proofs are about code that runs to its end, so they don't rule out a crash o
 
 ## What's only tested
 Besides the jobs named above:
-- Reading the pictures of grids and rules, that no rule in the file is left out, how groups nest, their counts, colors, and the messages for mistakes. Generated trees of rules and groups are written out and read back.
+- Reading the grid's picture, that no rule in the file is left out, how groups nest, their counts, colors, and the messages for mistakes. Generated trees of rules and groups are written out and read back.
+- That a comment never cuts a picture's row short unless there's a space or a tab before it. A semicolon is tried after each character of every kind of line.
+- That `step` refuses to start without a keyboard or a screen, and leaves the terminal as it was.
 - Whole runs of nested `repeat`, `first` and `random`, which are compared with a simple model. That `random` chooses evenly is counted over many seeds.
 - Laying out the printed frames and the stepping screen. The two are compared with each other for several seeds.
 
