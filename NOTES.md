@@ -3,21 +3,24 @@
 ## Rules that must always hold
 1. Replacements made together all match the grid as it was.
 2. Replacements made together never write to the same cell, and each is drawn in full.
-3. A symmetric pattern gets no extra chances from its identical rotations.
+3. A symmetric pattern gets no extra chances from its identical rotations, even when its names trade places as it turns.
 4. The same seed gives the same frames, however I step through them.
 5. Cells that I marked to be left alone never change.
 6. A group that repeats goes on until nothing in it matches, and then stops.
 7. Every cell that changed is marked with the rule that changed it.
 8. An arrow with a picture on just one side is never taken for a picture, and I'm told which side is missing.
 9. A comment never cuts a row of my picture short unless I put a space or a tab before it.
+10. A name stands for one character throughout a replacement, always one that its `let` allows, and never appears in my grid.
+11. A program without `let` gives the same frames as it did before there were names, for every seed, and as quickly.
 
 ## Other rules
 GUIDE.txt defines the language. Beyond it:
 - A `?` speaks only for its own replacement. Only `lock` protects a cell from the others.
 - Drawing a character over itself is a write, even on a locked cell, so two replacements that both redraw a cell aren't made together. It isn't a change, so a lock allows it.
 - Rotations are identical only when both of their pictures are, with `?` counted as part of the picture. So `a? -> b?` has four different rotations, and each gets a chance.
-- Only a grid that fits on a screen has to be quick.
-- Keywords, messages and the guide are in English. Names, comments and pictures may use letters such as ñ.
+- Two pairs of a rule, or their rotations, are also identical if renaming one for one, in both pictures, turns one into the other, and each name keeps its meaning. Meanings are the same if both are `any`, or both list the same characters, in any order, with `not` on both or neither. A name is never identical to `?` or to a plain character. The first of identical pairs is kept.
+- Only a grid that fits on a screen has to be quick. There, a pair with eight names of ten characters each is about as quick as one with plain characters.
+- Keywords, messages and the guide are in English. Names, rules' names, comments and pictures may use letters such as ñ.
 - There's no limit on frames, so `run` on a program that never ends goes on until it's stopped.
 - A rule's pairs and their rotations are lettered A to Z, as `pictures rules` shows. Any more share the mark `*`, with `+` as its small letter.
 - Where patches share a cell that didn't change, it has the small letter of one of them.
@@ -26,6 +29,11 @@ GUIDE.txt defines the language. Beyond it:
 - A `?` has to lie inside the grid, like the rest of its picture.
 - A rule's row of just two words lacks its after picture if the second is `->`, or else its before picture if the first is. The top such row is reported, even if spaces in the picture's place put it out of line with the other rows.
 - Only a line's first `;` counts. One that touches a picture's row is reported ahead of that row's width or its missing picture.
-- The starting grid can't contain `?`, and locking a character that isn't in it is a mistake.
-- A character that's given two colors gets the later one.
+- The starting grid can't contain `?`. Locking a character that isn't in it is a mistake, and so is locking a name that has none of its characters in it.
+- A character that's given two colors gets the later one, whether directly or through a name.
+- A `let` goes outside any group, has nothing under it, and holds for the whole program. Its names and listed characters are each one character that a picture can hold, other than `?`, and a name can't be `=`. A list has at least one character, and they needn't be in the grid. Any other form is a mistake at its line.
+- A name writes the character that it matched in the grid as it was. That's a write even over the same character. Whether a patch changes something, or a locked cell, goes by the actual characters.
+- A pair has one letter and one line of the legend for each way that it faces, whatever its names matched. A name's cell that didn't change gets the small letter. `rules` and `step` show names as they're drawn.
+- A name in an after picture that isn't in its before picture is reported at the top such row. A name in the starting grid is reported at its `let`, one that's given twice at the later `let`, and one in a list at the `let` that lists it.
+- The `let` lines are read first, so a mistake in one is reported ahead of one in a grid, a lock, a color or a rule.
 - Programs are UTF-8, with either kind of line ending, and are indented by spaces or tabs.
