@@ -181,6 +181,21 @@ test "a comment needs a space before it only after a picture's row" with scenari
   })
 }
 
+test "a name in the grid or in a list is a mistake at its let" with scenarios {
+  with_tool(() => {
+    expect_refused(
+      "let T = . ~\nlet G = o *\ngrid\n  o.G\nrule slide: once\n  GT -> TG\n",
+      2,
+      "'G' is in the starting grid, so it can't be a name. Choose another name",
+    )
+    expect_refused(
+      "grid\n  o.\nlet T = . ~\nlet M = G #\nlet G = o *\nrule slide: once\n  GT -> TG\n",
+      4,
+      "'G' is a name, so it can't be in a list. List its characters, or choose another name",
+    )
+  })
+}
+
 test "a reader that goes away ends the tool with 141" with scenarios {
   with_tool(() => {
     process = start_command("run drop")

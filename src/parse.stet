@@ -2,6 +2,8 @@
 // messages are for a beginner with nobody to ask, so each says how to put the mistake right.
 import unicode
 import ./grid { Grid }
+import ./lets
+import ./names { Names }
 import ./outline { Block, Mistake, Stray }
 import ./picture { Picture, wildcard }
 import ./program { Color, Group, GroupKind, Program, Rounds, Step }
@@ -28,12 +30,14 @@ pub fn parse(source: Str) -> Program {
     }
   }
 
+  names = lets.parse_lets(blocks.filter(block => keyword(block) == "let"))
   for at, block in blocks {
     invariant lock_blocks == blocks[..at].filter(each => keyword(each) == "lock")
 
     match keyword(block) {
-      "grid" if start is none => start = parse_grid(block)
+      "grid" if start is none => start = parse_grid(block, names)
       "grid" => fail block.mistake("a program has only one grid, and this is the second")
+      "let" => {}
       "lock" => lock_blocks.push(block)
       "color" => parse_color(block, edit colors)
       else => steps.push(parse_step(block))
@@ -45,7 +49,7 @@ pub fn parse(source: Str) -> Program {
     message: "there's no grid. Write 'grid', and draw one under it, indented",
   }
 
-  Program { grid: Grid(cells, parse_locks(lock_blocks, cells)), steps, colors }
+  Program { grid: Grid(cells, parse_locks(lock_blocks, cells)), names, steps, colors }
 }
 
 // The rows of the rule that these blocks end with, if they end with one.
@@ -130,9 +134,11 @@ fn parse_picture(lines: [Block], part: fn(Block) -> Text fails Mistake) -> Pictu
   Picture.of(rows) else panic("there's at least one row, and all are equally wide")
 }
 
-fn parse_grid(block: Block) -> Picture {
+fn parse_grid(block: Block, names: Names) -> Picture {
   expect_keyword_alone(block)
-  parse_picture(rows_under(block), grid_row)
+  cells = parse_picture(rows_under(block), grid_row)
+  lets.expect_no_names(cells, names)
+  cells
 }
 
 fn grid_row(line: Block) -> Text {
@@ -267,10 +273,10 @@ fn parse_step(block: Block) -> Step {
     "repeat" => parse_group(block, :repeat(parse_rounds(block)))
     "first" => parse_group(block, :first)
     "random" => parse_group(block, :random)
-    "grid" | "lock" | "color" =>
+    "grid" | "let" | "lock" | "color" =>
       fail block.mistake("'{keyword(block)}' can't be inside a group. Move it to the left edge")
     word => fail block.mistake(
-      "I don't know '{word}'. Begin with grid, lock, color, rule, repeat, first or random, or indent the line if it's part of a picture"
+      "I don't know '{word}'. Begin with grid, let, lock, color, rule, repeat, first or random, or indent the line if it's part of a picture"
     )
   }
 }
@@ -409,6 +415,8 @@ fn parse_pair_row(line: Block) -> PairRow {
   match line.text.words().list() {
     [before, after] => PairRow { before, after, has_arrow: false }
     [before, middle, after] if middle == arrow => PairRow { before, after, has_arrow: true }
+    ["let", _, _, ..] if line.text.contains(" = ") =>
+      fail line.mistake("'let' can't be inside a rule. Move it to the left edge")
     else => fail line.mistake(
       "draw the before and after pictures side by side, with spaces only between them, as in 'o. {arrow} .o'"
     )

@@ -134,6 +134,75 @@ test "mistakes in a grid or its locks" {
   expect_mistake("grid| a|lock| xx", 3, "the grid is 1 wide and 1 tall")
 }
 
+// Those of these characters that the name stands for.
+fn stands_for(source: Str, symbol: Char) -> Text {
+  program = parse("grid\n .\n{source}")
+  name = program.names.get(symbol) else panic("the name is given")
+  ".=o*ñx".chars.filter(each => name.meaning.allows(each)).map(each => "{each}").join("")
+}
+
+test stands_for {
+  "let G = o * %", 'G'              => "o*"
+  "let G = * o\t* ;x", 'G'          => "o*"
+  "let G = o;x", 'G'                => "o"
+  "let G = = n\u{303}", 'G'         => "=ñ"
+  "let G = n o t", 'G'              => "o"
+  "let W = not . ~ =", 'W'          => "o*ñx"
+  "let X Y = any", 'X'              => ".=o*ñx"
+  "let X Y = any", 'Y'              => ".=o*ñx"
+  "let G = o\nlet Ñ > = not o", '>' => ".=*ñx"
+}
+
+test "any other form of let is a mistake" {
+  (line, words) = each(
+    ("let", "names and then '='"),
+    ("let G", "names and then '='"),
+    ("let G o *", "names and then '='"),
+    ("let G=o", "names and then '='"),
+    ("let G =o", "names and then '='"),
+    ("let = o", "names and then '='"),
+    ("let = = o", "names and then '='"),
+    ("let G =", "at least one character"),
+    ("let G = not", "at least one character"),
+    ("let G = ;", "at least one character"),
+    ("let G = o, *", "'o,' isn't one character"),
+    ("let G = o*", "'o*' isn't one character"),
+    ("let GH = o", "'GH' isn't one character"),
+    ("let G = any o", "'any' isn't one character"),
+    ("let G = not any", "'any' isn't one character"),
+    ("let G = o not *", "'not' isn't one character"),
+    ("let G = not not o", "'not' isn't one character"),
+    ("let ? = o", "'?' can't be"),
+    ("let G = {each("", "not ")}o ?", "'?' can't be"),
+    ("let 🦙 = o", "one cell wide"),
+    ("let G = 🦙", "one cell wide"),
+    ("let G = o| *", "nothing under it"),
+  )
+  expect_mistake("grid| o|{line}", 3, words)
+}
+
+test "let goes outside any group or rule" {
+  expect_mistake("grid| o|repeat| let G = o", 4, "'let' can't be inside a group")
+  expect_mistake("grid| o|rule r: once| let G = o| G -> .", 4, "'let' can't be inside a rule")
+}
+
+test "a picture's row can spell let" {
+  program = parse("grid\n let\nrule r: once\n let -> ===\n let    ===")
+  expect program.rules()[0].variants[0].pair == sketch_pair("let let > === ===")
+}
+
+test "a name can't be given twice, be in a list or be in the grid" {
+  expect_mistake("let G = o|grid| o|let H G = o", 4, "'G' was already given on line 1")
+  expect_mistake("grid| o|let G G = o", 3, "'G' was already given on line 3")
+  expect_mistake("grid| o|let G = o|let M = {each("G #", "not G", "M")}", 4, "can't be in a list")
+  expect_mistake("grid| o|let M = G #|let G = o", 3, "'G' is a name")
+  expect_mistake("grid| oo| HG|let T = o|let G = o|let H = o", 5, "'G' is in the starting grid")
+}
+
+test "a mistake in a let is reported ahead of others" {
+  expect_mistake("grid| o|rule r: sometimes|let G", 4, "names and then '='")
+}
+
 test "mistakes in a color" {
   expect_mistake(each("color", "color red", "color red a| b"), 1, "on one line")
   expect_mistake("color rojo a", 1, "Choose from red, green")
@@ -233,6 +302,7 @@ const line_kinds: List<(Text, Bool)> = [
   ("\t..x \u{c}", true),
   ("\t...", true),
   ("color red ñ", false),
+  ("let G H = not o ñ", false),
   ("rule wink: once", false),
   ("  ñ. -> ñ-", true),
   ("repeat 10", false),

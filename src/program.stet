@@ -1,9 +1,15 @@
 // A whole program: a starting grid, and a tree of groups with rules at its leaves.
 import ./grid { Grid }
 import ./matching
+import ./names { Names }
 import ./rule { Rule }
 
-pub data Program { grid: Grid, steps: List<Step>, colors: Map<Char, Color> = Map() }
+pub data Program {
+  grid: Grid,
+  names: Names = Names {},
+  steps: List<Step>,
+  colors: Map<Char, Color> = Map(),
+}
 
 pub type Color = red | green | yellow | blue | magenta | cyan
 
