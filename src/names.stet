@@ -26,3 +26,15 @@ pub fn Names.has(self, symbol: Char) -> Bool { @all.any(name => name.symbol == s
 pub fn Names.get(self, symbol: Char) -> read Name? {
   @all.first_where(name => name.symbol == symbol)
 }
+
+// What a character in a `lock` or `color` line stands for. A plain one stands for itself.
+pub fn Names.resolve(self, symbol: Char) -> Frozen<Meaning> {
+  claim every found: Char { result.allows(found) == @stands_for(symbol, found) }
+
+  @get(symbol)?.meaning else Frozen.of(Meaning(false, [symbol]))
+}
+
+// The symbol is this character, or is a name for it.
+pub spec fn Names.stands_for(self, symbol: Char, found: Char) -> Bool {
+  if @get(symbol) is some(name) { name.meaning.allows(found) } else { symbol == found }
+}

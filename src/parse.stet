@@ -3,10 +3,10 @@
 import unicode
 import ./grid { Grid }
 import ./lets
-import ./names { Names }
+import ./names { Meaning, Names }
 import ./outline { Block, Mistake, Stray }
 import ./picture { Picture, wildcard }
-import ./program { Color, Group, GroupKind, Program, Rounds, Step }
+import ./program { Color, Coloring, Group, GroupKind, Program, Rounds, Step }
 import ./rule { Drawing, Mode, Pair, Rule, Symmetry }
 
 const arrow = "->"
@@ -15,12 +15,12 @@ pub fn parse(source: Str) -> Program {
   // A cell is locked just when one of the program's `lock` lines asks for it.
   claim if succeeds {
     any outline.read_blocks(text) returned blocks {
-      text == source and has_locks(result.grid, blocks.filter(block => keyword(block) == "lock"))
+      text == source and has_locks(result, blocks.filter(block => keyword(block) == "lock"))
     }
   }
 
   var start: Picture? = none, lock_blocks = List<Block>(), steps = List<Step>()
-  var colors = Map<Char, Color>()
+  var colors = List<Coloring>()
   blocks = outline.read_blocks(source) catch Stray(stray) {
     // Drawing a before picture's top row as spaces indents it, and then the next row looks stray.
     for row in trailing_rule_rows(stray.above) { expect_both_pictures(row) }
@@ -39,7 +39,7 @@ pub fn parse(source: Str) -> Program {
       "grid" => fail block.mistake("a program has only one grid, and this is the second")
       "let" => {}
       "lock" => lock_blocks.push(block)
-      "color" => parse_color(block, edit colors)
+      "color" => colors += parse_color(block, names)
       else => steps.push(parse_step(block))
     }
   }
@@ -49,7 +49,7 @@ pub fn parse(source: Str) -> Program {
     message: "there's no grid. Write 'grid', and draw one under it, indented",
   }
 
-  Program { grid: Grid(cells, parse_locks(lock_blocks, cells)), names, steps, colors }
+  Program { grid: Grid(cells, parse_locks(lock_blocks, names, cells)), names, steps, colors }
 }
 
 // The rows of the rule that these blocks end with, if they end with one.
@@ -149,41 +149,42 @@ fn grid_row(line: Block) -> Text {
   line.text
 }
 
-// The block lists this cell's character, or its picture has an x there.
-spec fn asks_to_lock(block: Block, cells: Picture, row: Int, column: Int) -> Bool {
+// The block lists this cell's character or a name for it, or its picture has an x there.
+spec fn asks_to_lock(block: Block, names: Names, cells: Picture, row: Int, column: Int) -> Bool {
   match after_keyword(block) {
-    some(listed) => cells.has(row, column)
-      and cells.at(row, column) != ' '
-      and listed.char_list().has(cells.at(row, column))
+    some(listed) => cells.has(row, column) and any symbol in listed.char_list() {
+      symbol != ' ' and names.stands_for(symbol, cells.at(row, column))
+    }
     none =>
       block.children.get(row) is some(line) and line.text.char_list().get(column) == grid.locked
   }
 }
 
-spec fn has_locks(start: Grid, blocks: [Block]) -> Bool {
+spec fn has_locks(program: Program, blocks: [Block]) -> Bool {
+  start = program.grid
   every row in 0..start.cells.height(), column in 0..start.cells.width {
     (start.locks.at(row, column) == grid.locked)
-      == any block in blocks { asks_to_lock(block, start.cells, row, column) }
+      == any block in blocks { asks_to_lock(block, program.names, start.cells, row, column) }
   }
 }
 
-fn parse_locks(blocks: [Block], cells: Picture) -> Picture {
+fn parse_locks(blocks: [Block], names: Names, cells: Picture) -> Picture {
   claim if succeeds {
     result.is_same_size(cells) and every row in 0..cells.height(), column in 0..cells.width {
       (result.at(row, column) == grid.locked)
-        == any block in blocks { asks_to_lock(block, cells, row, column) }
+        == any block in blocks { asks_to_lock(block, names, cells, row, column) }
     }
   }
 
   var masks = List<Picture>()
-  for block in blocks { masks.push(parse_lock(block, cells)) }
+  for block in blocks { masks.push(parse_lock(block, names, cells)) }
   locks_where(cells, (row, column) => masks.any(mask => mask.at(row, column) == grid.locked))
 }
 
-fn parse_lock(block: Block, cells: Picture) -> Picture {
+fn parse_lock(block: Block, names: Names, cells: Picture) -> Picture {
   claim if succeeds {
     result.is_same_size(cells) and every row in 0..cells.height(), column in 0..cells.width {
-      (result.at(row, column) == grid.locked) == asks_to_lock(block, cells, row, column)
+      (result.at(row, column) == grid.locked) == asks_to_lock(block, names, cells, row, column)
     }
   }
 
@@ -193,15 +194,27 @@ fn parse_lock(block: Block, cells: Picture) -> Picture {
   }
 
   symbols = listed.chars.filter(symbol => symbol != ' ')
-  if symbols.first_where(symbol => not cells.rows.any(row => row.has(symbol))) is some(missing) {
-    fail block.mistake("there's no '{missing}' in the starting grid to lock")
+  var meanings = List<Frozen<Meaning>>()
+  for symbol in symbols {
+    meaning = names.resolve(symbol)
+    if not cells.rows.any(row => row.any(cell => meaning.allows(cell))) {
+      fail block.mistake(
+        if names.has(symbol) {
+          "none of the characters of '{symbol}' is in the starting grid to lock. Change its 'let', or leave it out here"
+        } else {
+          "there's no '{symbol}' in the starting grid to lock"
+        }
+      )
+    }
+
+    meanings.push(meaning)
   }
 
   prove every symbol: Char {
     symbols.has(symbol) == (symbol != ' ' and listed.char_list().has(symbol))
   }
 
-  locks_where(cells, (row, column) => symbols.has(cells.at(row, column)))
+  locks_where(cells, (row, column) => meanings.any(each => each.allows(cells.at(row, column))))
 }
 
 fn parse_lock_picture(block: Block, cells: Picture) -> Picture {
@@ -241,7 +254,7 @@ fn locks_where(cells: Picture, is_locked: fn(Int, Int) -> Bool) -> Picture {
 
 fn describe_size(drawn: Picture) -> Text { "{drawn.width} wide and {drawn.height()} tall" }
 
-fn parse_color(block: Block, edit colors: Map<Char, Color>) {
+fn parse_color(block: Block, names: Names) -> List<Coloring> {
   (name, listed) = (after_keyword(block) else "").cut(' ')
   if not block.children.is_empty() or listed is not some(symbols) {
     fail block.mistake("write a color and its characters on one line, as in 'color yellow o'")
@@ -252,7 +265,7 @@ fn parse_color(block: Block, edit colors: Map<Char, Color>) {
     fail block.mistake("I don't know the color '{name}'. Choose from {choices}")
   }
 
-  for symbol in symbols.replace(" ", "").chars { colors[symbol] = color }
+  symbols.replace(" ", "").chars.map(symbol => Coloring { meaning: names.resolve(symbol), color })
 }
 
 fn parse_step(block: Block) -> Step {

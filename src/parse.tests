@@ -107,6 +107,17 @@ test "locks add up, and a later one frees nothing" {
   expect parse("lock a\ngrid\n ab").grid.locks.value == sketch("x.")
 }
 
+test "a lock covers each character of a name" {
+  expect locks_of("lock G\nlet G = # ñ @") == sketch("x.x ..x")
+  expect locks_of("let W = not # .\nlock W") == sketch(".xx .x.")
+  expect locks_of("let X = any\nlock X") == sketch("xxx xxx")
+  expect locks_of("let G = ñ\nlet H = E\n{each("lock G .", "lock .G")}") == sketch("..x x..")
+}
+
+test "a lock's picture has no names in it" {
+  expect parse("grid\n ab\nlet x = b\nlet . = a\nlock\n x.").grid.locks.value == sketch("x.")
+}
+
 // A bar stands for the end of a line.
 fn expect_mistake(source: Str, line: Int, words: Str) {
   _ = parse(source.replace("|", "\n")) catch mistake {
@@ -129,6 +140,7 @@ test "mistakes in a grid or its locks" {
   expect_mistake("grid| a?", 2, "only for rules")
   expect_mistake("grid| 🦙", 2, "one cell wide")
   expect_mistake("grid| a|lock b", 3, "no 'b'")
+  expect_mistake("grid| a|lock a G|let G = {each("b c", "not a")}", 3, "characters of 'G'")
   expect_mistake("grid| a|lock a| x", 3, "not both")
   expect_mistake("grid| a|lock| a", 4, "'x' for a locked cell")
   expect_mistake("grid| a|lock| xx", 3, "the grid is 1 wide and 1 tall")

@@ -1,17 +1,25 @@
 // A whole program: a starting grid, and a tree of groups with rules at its leaves.
 import ./grid { Grid }
 import ./matching
-import ./names { Names }
+import ./names { Meaning, Names }
 import ./rule { Rule }
 
 pub data Program {
   grid: Grid,
   names: Names = Names {},
   steps: List<Step>,
-  colors: Map<Char, Color> = Map(),
+  colors: List<Coloring> = [],
 }
 
 pub type Color = red | green | yellow | blue | magenta | cyan
+
+// A name may stand for nearly every character, so colors aren't kept for each one.
+pub data Coloring { meaning: Frozen<Meaning>, color: Color }
+
+// The later color wins.
+pub fn Program.color_of(self, symbol: Char) -> Color? {
+  @colors.last_where(coloring => coloring.meaning.allows(symbol))?.color
+}
 
 pub type Step = rule(Frozen<Rule>) | group(Frozen<Group>)
 

@@ -91,7 +91,7 @@ fn Stepper.keep_pace(edit self) {
 }
 
 fn Stepper.show_page(edit self, columns: Int, rows: Int) {
-  lines = page(@timeline.current, @program.colors)
+  lines = page(@timeline.current, @program)
   width =
     lines.map(line => line.sum(run => run.text.char_count())).max() else panic("a page has a grid")
   overflows = width > columns or lines.size > rows
@@ -114,11 +114,11 @@ fn Stepper.show_page(edit self, columns: Int, rows: Int) {
 }
 
 // The grid with its marks beside it, and under them the rule's pictures as they were used.
-fn page(run: Run, colors: Map<Char, Color>) -> List<List<tui.Run>> {
+fn page(run: Run, program: Program) -> List<List<tui.Run>> {
   cells = run.grid.cells
   var lines = List.filled_by(
     cells.height(),
-    row => List.filled_by(cells.width, column => cell(run, colors, row, column)),
+    row => List.filled_by(cells.width, column => cell(run, program, row, column)),
   )
   change = run.change else return lines
 
@@ -130,12 +130,12 @@ fn page(run: Run, colors: Map<Char, Color>) -> List<List<tui.Run>> {
   lines
 }
 
-fn cell(run: Run, colors: Map<Char, Color>, row: Int, column: Int) -> tui.Run {
+fn cell(run: Run, program: Program, row: Int, column: Int) -> tui.Run {
   symbol = run.grid.cells.at(row, column)
   has_changed = run.change is some(change) and change.previous.at(row, column) != symbol
   tui.Run {
     text: "{symbol}",
-    style: Style { color: ink(colors.get(symbol)), reverse: has_changed },
+    style: Style { color: ink(program.color_of(symbol)), reverse: has_changed },
   }
 }
 

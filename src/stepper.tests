@@ -45,6 +45,26 @@ test "a character has the last color that it was given" {
     == [("o", :yellow), ("...", :red)]
 }
 
+fn colors_after_a_step(color_lines: Str) -> List<(Text, tui.Color)> {
+  lets = "let G = o * @\nlet W = not o .\nlet X = any"
+  var player = Player("grid\n o*#..\n{color_lines}\n{lets}\nrule r: once\n .. -> .@")
+  _ = player.press(right)
+  player.screen()
+    .runs()[1]
+    .filter(run => run.style.color != :usual)
+    .map(run => (run.text, run.style.color))
+}
+
+// The @ isn't in the starting grid.
+test colors_after_a_step {
+  "color red G"               => [("o*", :red), ("@", :red)]
+  "color red W"               => [("*#", :red), ("@", :red)]
+  "color red G\ncolor blue *" => [("o", :red), ("*", :blue), ("@", :red)]
+  "color blue *\ncolor red G" => [("o*", :red), ("@", :red)]
+  "color red X\ncolor blue W" => [("o", :red), ("*#", :blue), (".", :red), ("@", :blue)]
+  "color blue W\ncolor red X" => [("o*#.", :red), ("@", :red)]
+}
+
 test "each color is shown as itself" {
   color = each(Color.all)
   var player = Player("color {color.name} o\n{walk}")
