@@ -11,6 +11,8 @@ pub type Grid {
   pub readonly locks: Frozen<Picture>,
 }
   claim @cells.is_same_size(@start.value) and @cells.is_same_size(@locks.value)
+  // A name copies whatever a cell holds, and a wildcard would be taken for no write at all.
+  claim every row in @cells.rows { not row.has(wildcard) }
   // Locked cells never change.
   claim every row in 0..@cells.height(), column in 0..@cells.width {
     if @locks.at(row, column) == locked { @cells.at(row, column) == @start.at(row, column) }
@@ -18,6 +20,7 @@ pub type Grid {
 
 pub fn Grid.new(start: Picture, locks: Picture) -> Grid {
   require start.is_same_size(locks)
+  require start.rows.all(row => not row.has(wildcard))
   claim result.cells == start and result.start.value == start and result.locks.value == locks
 
   Grid { cells: start, start: Frozen.of(start), locks: Frozen.of(locks) }

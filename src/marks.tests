@@ -1,4 +1,5 @@
 import ./grid { Grid }
+import ./names { Names }
 import ./program { Program }
 import ./rule { Drawing, Mode, Pair, Rule, Symmetry }
 import ./run { Run }
@@ -68,7 +69,7 @@ test "a cell has a capital just when it changed, and that's its writer's" (
   start =
     Picture.filled_by(4, 5, (row, column) => if has_sand[5 * row + column] { 'o' } else { '.' })
   pair = Pair { before: square(before), after: square(after) }
-  rule = Rule("generated", mode, symmetry, [Drawing { pair, line: 1 }])
+  rule = Rule("generated", mode, symmetry, [Drawing { pair, line: 1 }], Names {})
   run = first_frame(rule, Grid(start, sketch("x.... ..... ...x. .....")), seed)
   change = run.change else return
 

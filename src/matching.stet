@@ -1,32 +1,56 @@
 // Finds the places where a rule could be applied.
 import ./grid { Grid }
-import ./picture { wildcard }
+import ./names { Names }
+import ./picture { Picture, wildcard }
 import ./rule { Pair, Rule }
 
 // One of a rule's variants, with its top left corner on this cell of the grid.
 pub data Patch { variant: Size, top: Size, left: Size }
 
+// What a character of the pair comes to when the pair lies at this corner. A name is the character
+// that's under it in the before picture, and any other is itself.
+pub spec fn filled_in(
+  symbol: Char,
+  pair: Pair,
+  names: Names,
+  cells: Picture,
+  top: Int,
+  left: Int,
+) -> Char {
+  if names.has(symbol)
+      and pair.before.find(symbol) is some(place)
+      and cells.has(top + place.row, left + place.column) {
+    return cells.at(top + place.row, left + place.column)
+  }
+
+  symbol
+}
+
 // The pair lies inside the grid, sees its before picture there, changes no locked cell, and changes
 // something. Without that last part, a group that repeats could go on forever doing nothing.
-pub spec fn is_match(grid: Grid, pair: Pair, top: Int, left: Int) -> Bool {
+pub spec fn is_match(grid: Grid, pair: Pair, names: Names, top: Int, left: Int) -> Bool {
   height = pair.before.height()
   width = pair.before.width
   0 <= top <= grid.cells.height() - height
     and 0 <= left <= grid.cells.width - width
     and every row in 0..height, column in 0..width {
+      found = grid.cells.at(top + row, left + column)
       wanted = pair.before.at(row, column)
-      written = pair.after.at(row, column)
-      (wanted == wildcard or wanted == grid.cells.at(top + row, left + column))
+      written = filled_in(pair.after.at(row, column), pair, names, grid.cells, top, left)
+      (wanted == wildcard
+          or (names.stands_for(wanted, found)
+            and found == filled_in(wanted, pair, names, grid.cells, top, left)))
         and (written == wildcard or grid.can_hold(top + row, left + column, written))
     }
     and any row in 0..height, column in 0..width {
-      written = pair.after.at(row, column)
+      written = filled_in(pair.after.at(row, column), pair, names, grid.cells, top, left)
       written != wildcard and written != grid.cells.at(top + row, left + column)
     }
 }
 
 pub spec fn Patch.matches(self, rule: Rule, grid: Grid) -> Bool {
-  @variant < rule.variants.size and is_match(grid, rule.variants[@variant].pair, @top, @left)
+  @variant < rule.variants.size
+    and is_match(grid, rule.variants[@variant].pair, rule.names, @top, @left)
 }
 
 pub spec fn has_match(rule: Rule, grid: Grid) -> Bool {
@@ -35,19 +59,19 @@ pub spec fn has_match(rule: Rule, grid: Grid) -> Bool {
   any patch: Patch { patch.matches(rule, grid) }
 }
 
-fn matches_at(grid: Grid, pair: Pair, top: Size, left: Size) -> Bool {
-  require top + pair.before.height() <= grid.cells.height()
-  require left + pair.before.width <= grid.cells.width
-  claim result == is_match(grid, pair, top, left)
+fn matches_at(grid: Grid, rule: Rule, variant: Size, top: Size, left: Size) -> Bool {
+  require variant < rule.variants.size
+  require top + rule.variants[variant].pair.before.height() <= grid.cells.height()
+  require left + rule.variants[variant].pair.before.width <= grid.cells.width
+  claim result == is_match(grid, rule.variants[variant].pair, rule.names, top, left)
 
   var changes = false
-  for row in 0..pair.before.height() {
-    for column in 0..pair.before.width {
+  for row, cells in rule.variants[variant].pattern.rows {
+    for column, cell in cells {
       found = grid.cells.at(top + row, left + column)
-      wanted = pair.before.at(row, column)
-      if wanted != wildcard and wanted != found { return false }
+      if not cell.wanted.accepts(found, grid.cells, top, left) { return false }
 
-      written = pair.after.at(row, column)
+      written = cell.written.symbol(grid.cells, top, left)
       if written != wildcard and written != found {
         if not grid.can_hold(top + row, left + column, written) { return false }
         changes = true
@@ -74,7 +98,7 @@ pub fn find_matches(rule: Rule, grid: Grid) -> List<Patch> {
       for left in 0..grid.cells.width - pair.before.width + 1 {
         invariant lists_matches_before(patches, rule, grid, variant, top, left)
 
-        if matches_at(grid, pair, top, left) { patches.push(Patch { variant, top, left }) }
+        if matches_at(grid, rule, variant, top, left) { patches.push(Patch { variant, top, left }) }
       }
     }
   }

@@ -32,3 +32,16 @@ test "a symmetric pattern matches once at each place" {
   expect corners("a > b", unlocked("a"), rotates: true) == [(0, 0)]
   expect corners("aa > bb", unlocked("aa"), rotates: true) == [(0, 0)]
 }
+
+test "a name matches its characters, and the same one wherever it is" {
+  expect corners("G > x", unlocked("o.*#")) == [(0, 0), (0, 2)]
+  expect corners("W > x", unlocked("o.*#")) == [(0, 1), (0, 3)]
+  expect corners("GG > xx", unlocked("oo**..")) == [(0, 0), (0, 2)]
+  expect corners("GH > xx", unlocked("oo**..")) == [(0, 0), (0, 1), (0, 2)]
+}
+
+test "a change, even to a locked cell, goes by the actual characters" {
+  expect corners("XY > YX", unlocked("aab")) == [(0, 1)]
+  expect corners("G > o", unlocked("o*")) == [(0, 1)]
+  expect corners("XY. > YXx", Grid(sketch("aa. ab."), sketch("x.. x.."))) == [(0, 0)]
+}

@@ -1,4 +1,5 @@
 // Names: characters that stand for others, as a program's `let` lines say.
+import ./picture { wildcard }
 
 // The characters that a name stands for. `any` is `not` with nothing listed.
 pub type Meaning { pub readonly is_negated: Bool, pub readonly listed: List<Char> }
@@ -16,7 +17,7 @@ pub fn Meaning.new(is_negated: Bool, symbols: [Char]) -> Meaning {
 pub fn Meaning.allows(self, symbol: Char) -> Bool { @listed.has(symbol) != @is_negated }
 
 // A name that's given on this line of the program.
-pub data Name { symbol: Char, meaning: Frozen<Meaning>, line: Int }
+pub data Name { symbol: Char, meaning: Frozen<Meaning>, line: Int } where symbol != wildcard
 
 // All of a program's names, from the top down.
 pub data Names { all: List<Name> = [] }

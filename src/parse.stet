@@ -40,7 +40,7 @@ pub fn parse(source: Str) -> Program {
       "let" => {}
       "lock" => lock_blocks.push(block)
       "color" => colors += parse_color(block, names)
-      else => steps.push(parse_step(block))
+      else => steps.push(parse_step(block, names))
     }
   }
 
@@ -268,7 +268,7 @@ fn parse_color(block: Block, names: Names) -> List<Coloring> {
   symbols.replace(" ", "").chars.map(symbol => Coloring { meaning: names.resolve(symbol), color })
 }
 
-fn parse_step(block: Block) -> Step {
+fn parse_step(block: Block, names: Names) -> Step {
   // A rule or a group is of the kind that its first word names.
   claim if succeeds {
     match result {
@@ -282,10 +282,10 @@ fn parse_step(block: Block) -> Step {
   }
 
   match keyword(block) {
-    "rule" => :rule(Frozen.of(parse_rule(block)))
-    "repeat" => parse_group(block, :repeat(parse_rounds(block)))
-    "first" => parse_group(block, :first)
-    "random" => parse_group(block, :random)
+    "rule" => :rule(Frozen.of(parse_rule(block, names)))
+    "repeat" => parse_group(block, :repeat(parse_rounds(block)), names)
+    "first" => parse_group(block, :first, names)
+    "random" => parse_group(block, :random, names)
     "grid" | "let" | "lock" | "color" =>
       fail block.mistake("'{keyword(block)}' can't be inside a group. Move it to the left edge")
     word => fail block.mistake(
@@ -294,7 +294,7 @@ fn parse_step(block: Block) -> Step {
   }
 }
 
-fn parse_group(block: Block, kind: GroupKind) -> Step {
+fn parse_group(block: Block, kind: GroupKind, names: Names) -> Step {
   claim if succeeds {
     result is :group(group) and group.kind == kind and group.steps.size == block.children.size
   }
@@ -305,7 +305,7 @@ fn parse_group(block: Block, kind: GroupKind) -> Step {
   }
 
   var steps = List<Step>()
-  for child in block.children { steps.push(parse_step(child)) }
+  for child in block.children { steps.push(parse_step(child, names)) }
   :group(Frozen.of(Group { kind, steps }))
 }
 
@@ -323,10 +323,10 @@ spec fn says(block: Block, word: Str) -> Bool {
     and options.replace(",", " ").words().list().has(word)
 }
 
-fn parse_rule(block: Block) -> Rule {
+fn parse_rule(block: Block, names: Names) -> Rule {
   // A rule turns just when it says `rotate`, and mirrors just when it says `mirror`.
   claim if succeeds {
-    any Rule.new(_, mode, symmetry, _) returned made {
+    any Rule.new(_, mode, symmetry, _, _) returned made {
       made == result
         and symmetry.rotates == says(block, "rotate")
         and symmetry.mirrors == says(block, "mirror")
@@ -361,15 +361,15 @@ fn parse_rule(block: Block) -> Rule {
   }
 
   [mode] = modes else fail block.mistake("after the colon, say either 'once' or 'everywhere'")
-  Rule(name.trim(), mode, symmetry, parse_drawings(rows_under(block)))
+  Rule(name.trim(), mode, symmetry, parse_drawings(rows_under(block), names), names)
 }
 
 // Blank lines separate a rule's pairs.
-fn parse_drawings(lines: [Block]) -> List<Drawing> {
+fn parse_drawings(lines: [Block], names: Names) -> List<Drawing> {
   var drawings = List<Drawing>(), from = 0
   for to in 1..=lines.size {
     if to == lines.size or lines[to].follows_blank {
-      drawings.push(parse_drawing(lines[from..to]))
+      drawings.push(parse_drawing(lines[from..to], names))
       from = to
     }
   }
@@ -385,7 +385,7 @@ spec fn draws(line: Block, before: [Char], after: [Char]) -> Bool {
     and after == words[words.size - 1].char_list()
 }
 
-fn parse_drawing(lines: [Block]) -> Drawing {
+fn parse_drawing(lines: [Block], names: Names) -> Drawing {
   // The pictures are as they were drawn, and an arrow with one picture isn't taken for the other.
   claim if succeeds {
     result.pair.before.height() == lines.size and every at, line in lines {
@@ -416,6 +416,15 @@ fn parse_drawing(lines: [Block]) -> Drawing {
     fail top.mistake(
       "the before picture is {before.width} wide, but the after picture is {after.width} wide"
     )
+  }
+
+  unmatched = names.all.map(name => name.symbol).filter(symbol => before.find(symbol) is none)
+  for at, row in after.rows {
+    if row.first_where(symbol => unmatched.has(symbol)) is some(symbol) {
+      fail lines[at].mistake(
+        "the name '{symbol}' isn't in this pair's before picture, so it has no character to write. Put it there too, or draw a plain character here"
+      )
+    }
   }
 
   Drawing { pair: Pair { before, after }, line: top.line }

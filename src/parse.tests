@@ -54,7 +54,7 @@ fn Plan.write(self, indent: Str, edit lines: List<Text>) -> Step {
       name = "number {lines.size}"
       options = words.join(if spelling.has_commas { "," } else { " " })
       lines += ["{indent}rule {name}: {options}", "{indent} ab -> ef", "{indent} cd gh"]
-      :rule(Frozen.of(Rule(name, mode, symmetry, [drawing])))
+      :rule(Frozen.of(Rule(name, mode, symmetry, [drawing], Names {})))
     }
     :group(kind, first, rest) => {
       lines.push(match kind {
@@ -209,6 +209,12 @@ test "a name can't be given twice, be in a list or be in the grid" {
   expect_mistake("grid| o|let G = o|let M = {each("G #", "not G", "M")}", 4, "can't be in a list")
   expect_mistake("grid| o|let M = G #|let G = o", 3, "'G' is a name")
   expect_mistake("grid| oo| HG|let T = o|let G = o|let H = o", 5, "'G' is in the starting grid")
+}
+
+test "a name in an after picture has to be in the same pair's before picture" {
+  expect_mistake("let G H = o|rule r: once| G -> .| . G| . H| . H", 5, "the name 'H' isn't")
+  expect_mistake("let G = o|rule r: once| G -> .|| o -> G", 5, "the name 'G' isn't")
+  expect_mistake("first| rule r: once|  ? -> X|let X = any", 3, "the name 'X' isn't")
 }
 
 test "a mistake in a let is reported ahead of others" {

@@ -3,6 +3,8 @@
 // In a before picture this matches any character. In an after picture it leaves the cell alone.
 pub const wildcard: Char = '?'
 
+pub data Place { row: Size, column: Size }
+
 pub type Picture { pub readonly width: Size, pub readonly rows: List<List<Char>> }
   claim @width > 0 and @rows.size > 0
   claim every row in @rows { row.size == @width }
@@ -41,6 +43,25 @@ pub fn Picture.at(self, row: Int, column: Int) -> Char {
   require @has(row, column)
 
   @rows[row][column]
+}
+
+// The first place that has this character, in reading order.
+pub fn Picture.find(self, symbol: Char) -> Place? {
+  claim if result is some(place) {
+    @has(place.row, place.column) and @at(place.row, place.column) == symbol
+  }
+
+  claim every row in 0..@height(), column in 0..@width {
+    if @at(row, column) == symbol {
+      result is some(place) and (place.row, place.column) <= (row, column)
+    }
+  }
+
+  for row, symbols in @rows {
+    if symbols.find(symbol) is some(column) { return Place { row, column } }
+  }
+
+  none
 }
 
 pub fn Picture.put(edit self, row: Int, column: Int, symbol: Char) {

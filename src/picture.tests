@@ -17,3 +17,9 @@ test "four turns or two mirrors bring a picture back" {
   expect drawn.turned().turned().turned().turned() == drawn
   expect drawn.mirrored().mirrored() == drawn
 }
+
+test "a character is found at its first place" {
+  expect sketch("abc cdd").find('c') == Place { row: 0, column: 2 }
+  expect sketch("abc cdd").find('d') == Place { row: 1, column: 1 }
+  expect sketch("abc cdd").find('e') is none
+}

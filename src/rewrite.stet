@@ -2,12 +2,12 @@
 // over the grid, so that none of them can see what another wrote.
 import random
 import ./grid { Grid }
-import ./matching { Patch, find_matches, has_match }
+import ./matching { Patch, filled_in, find_matches, has_match }
 import ./picture { Picture, wildcard }
 import ./rule { Rule }
 
-// What the patch writes to this cell of the grid, or the wildcard if it leaves the cell alone.
-spec fn written(rule: Rule, patch: Patch, row: Int, column: Int) -> Char {
+// What the patch's after picture has over this cell of the grid. Outside it, that's the wildcard.
+spec fn drawn(rule: Rule, patch: Patch, row: Int, column: Int) -> Char {
   if patch.variant >= rule.variants.size { return wildcard }
   after = rule.variants[patch.variant].pair.after
   if not after.has(row - patch.top, column - patch.left) { return wildcard }
@@ -15,7 +15,13 @@ spec fn written(rule: Rule, patch: Patch, row: Int, column: Int) -> Char {
 }
 
 pub spec fn writes(rule: Rule, patch: Patch, row: Int, column: Int) -> Bool {
-  written(rule, patch, row, column) != wildcard
+  drawn(rule, patch, row, column) != wildcard
+}
+
+// What the patch writes to this cell, when the grid was `cells`.
+spec fn written(rule: Rule, patch: Patch, cells: Picture, row: Int, column: Int) -> Char {
+  pair = rule.variants.get(patch.variant)?.pair else return wildcard
+  filled_in(drawn(rule, patch, row, column), pair, rule.names, cells, patch.top, patch.left)
 }
 
 spec fn collide(rule: Rule, a: Patch, b: Patch, area: Picture) -> Bool {
@@ -45,7 +51,7 @@ pub spec fn is_application(rule: Rule, patches: [Patch], before: Grid, after: Gr
     // Each is drawn in full.
     and every row in 0..after.cells.height(), column in 0..after.cells.width, patch in patches {
       if writes(rule, patch, row, column) {
-        after.cells.at(row, column) == written(rule, patch, row, column)
+        after.cells.at(row, column) == written(rule, patch, before.cells, row, column)
       }
     }
     // Every other cell is left alone, and so are the locks.
@@ -94,17 +100,17 @@ proof fn match_changes_a_cell(rule: Rule, patch: Patch, grid: Grid) {
   require patch.matches(rule, grid)
   claim any row in 0..grid.cells.height(), column in 0..grid.cells.width {
     writes(rule, patch, row, column)
-      and written(rule, patch, row, column) != grid.cells.at(row, column)
+      and written(rule, patch, grid.cells, row, column) != grid.cells.at(row, column)
   }
 }
 
 // The sheet holds all that these patches write, and nothing else.
-spec fn shows(sheet: Picture, rule: Rule, patches: [Patch]) -> Bool {
+spec fn shows(sheet: Picture, rule: Rule, patches: [Patch], cells: Picture) -> Bool {
   every row in 0..sheet.height(), column in 0..sheet.width {
     (sheet.at(row, column) == wildcard or any patch in patches { writes(rule, patch, row, column) })
       and every patch in patches {
         if writes(rule, patch, row, column) {
-          sheet.at(row, column) == written(rule, patch, row, column)
+          sheet.at(row, column) == written(rule, patch, cells, row, column)
         }
       }
   }
@@ -113,17 +119,17 @@ spec fn shows(sheet: Picture, rule: Rule, patches: [Patch]) -> Bool {
 // Draws each candidate in turn on a clear sheet, unless an earlier one is in its way.
 fn fit_together(rule: Rule, grid: Grid, candidates: [Patch]) -> (List<Patch>, Picture) {
   proved require every patch in candidates { patch.matches(rule, grid) }
-  claim result.1.is_same_size(grid.cells) and shows(result.1, rule, result.0)
+  claim result.1.is_same_size(grid.cells) and shows(result.1, rule, result.0, grid.cells)
   claim is_full_choice(result.0, candidates, rule, grid.cells)
 
   var sheet = Picture.filled(grid.cells.height(), grid.cells.width, wildcard)
   var chosen = List<Patch>()
   for at, patch in candidates {
-    invariant sheet.is_same_size(grid.cells) and shows(sheet, rule, chosen)
+    invariant sheet.is_same_size(grid.cells) and shows(sheet, rule, chosen, grid.cells)
     invariant is_full_choice(chosen, candidates[..at], rule, grid.cells)
 
     if has_room(sheet, rule, patch) {
-      draw(edit sheet, rule, patch)
+      draw(edit sheet, rule, patch, grid.cells)
       chosen.push(patch)
     }
   }
@@ -164,17 +170,19 @@ fn has_room(sheet: Picture, rule: Rule, patch: Patch) -> Bool {
   true
 }
 
-fn draw(edit sheet: Picture, rule: Rule, patch: Patch) {
-  proved require lies_inside(sheet, rule, patch)
-  claim is_drawn_before(sheet, old sheet, rule, patch, sheet.height(), 0)
+fn draw(edit sheet: Picture, rule: Rule, patch: Patch, cells: Picture) {
+  proved require lies_inside(sheet, rule, patch) and sheet.is_same_size(cells)
+  claim is_drawn_before(sheet, old sheet, rule, patch, cells, sheet.height(), 0)
 
-  after = rule.variants[patch.variant].pair.after
-  for row in patch.top..patch.top + after.height() {
-    for column in patch.left..patch.left + after.width {
-      invariant is_drawn_before(sheet, old sheet, rule, patch, row, column)
+  variant = rule.variants[patch.variant]
+  for row in patch.top..patch.top + variant.pair.after.height() {
+    for column in patch.left..patch.left + variant.pair.after.width {
+      invariant is_drawn_before(sheet, old sheet, rule, patch, cells, row, column)
 
-      symbol = after.at(row - patch.top, column - patch.left)
-      if symbol != wildcard { sheet.put(row, column, symbol) }
+      slot = variant.pattern.rows[row - patch.top][column - patch.left].written
+      if slot is not :wildcard {
+        sheet.put(row, column, slot.symbol(cells, patch.top, patch.left))
+      }
     }
   }
 }
@@ -185,12 +193,13 @@ spec fn is_drawn_before(
   original: Picture,
   rule: Rule,
   patch: Patch,
+  cells: Picture,
   next_row: Int,
   next_column: Int,
 ) -> Bool {
   sheet.is_same_size(original) and every row in 0..sheet.height(), column in 0..sheet.width {
     is_drawn = (row, column) < (next_row, next_column) and writes(rule, patch, row, column)
     sheet.at(row, column)
-      == if is_drawn { written(rule, patch, row, column) } else { original.at(row, column) }
+      == if is_drawn { written(rule, patch, cells, row, column) } else { original.at(row, column) }
   }
 }

@@ -42,6 +42,15 @@ test "two replacements can't both redraw a locked cell" {
   expect grid.cells == sketch("o#.") or grid.cells == sketch(".#o")
 }
 
+test "a name writes what its own patch matched, in the grid as it was" {
+  expect everywhere("GT > TG", "o~*.") == ["~o.*"]
+  expect everywhere("X? > ?X", "abcd") == ["aabc"]
+}
+
+test "a name that's drawn over its own character is still a write" {
+  expect everywhere("G. > GG, .G > GG", ".*.") == ["**.", ".**"]
+}
+
 test "a symmetric pattern is chosen no more often than a lopsided one" {
   rule = sketch_rule(:once, "a > x, bc > yy, dd > zz", Symmetry { rotates: true, mirrors: true })
   counts = outcomes(rule, "abcdd")

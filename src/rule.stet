@@ -1,4 +1,6 @@
 // A rule: pairs of before and after pictures, and the different ways that they may face.
+import ./names { Names }
+import ./pattern { Pattern }
 import ./picture { Picture }
 
 pub type Mode =
@@ -23,15 +25,24 @@ pub data Pair { before: Picture, after: Picture } where before.is_same_size(afte
 pub data Drawing { pair: Pair, line: Int }
 
 // A drawing that faces one particular way. Each variant gets one chance at each place on the grid.
-pub data Variant { pair: Pair, line: Int, facing: Facing }
+pub data Variant { pair: Pair, pattern: Pattern, line: Int, facing: Facing }
 
 pub type Rule {
   pub readonly name: Text,
   pub readonly mode: Mode,
+  pub readonly names: Names,
   pub readonly variants: List<Variant>,
 }
+  claim every variant in @variants { variant.is_ready(@names) }
   // A symmetric pattern gets no extra chances from its identical rotations.
   claim are_all_different(@variants)
+
+// Its pattern is its pair, with these names looked up.
+pub spec fn Variant.is_ready(self, names: Names) -> Bool {
+  opaque
+
+  @pattern.is_for(@pair.before, @pair.after, names)
+}
 
 pub spec fn are_all_different(variants: [Variant]) -> Bool {
   every j in 0..variants.size, i in 0..j { variants[i].pair != variants[j].pair }
@@ -65,8 +76,14 @@ pub spec fn Pair.is_view_of(self, drawn: Pair, facing: Facing) -> Bool {
   looks_like(@before, drawn.before, facing) and looks_like(@after, drawn.after, facing)
 }
 
-pub fn Rule.new(name: Str, mode: Mode, symmetry: Symmetry, drawings: [Drawing]) -> Rule {
-  claim result.name == name and result.mode == mode
+pub fn Rule.new(
+  name: Str,
+  mode: Mode,
+  symmetry: Symmetry,
+  drawings: [Drawing],
+  names: Names,
+) -> Rule {
+  claim result.name == name and result.mode == mode and result.names == names
 
   // It holds each drawing in every facing that was asked for.
   claim every drawing in drawings, facing: Facing {
@@ -85,11 +102,13 @@ pub fn Rule.new(name: Str, mode: Mode, symmetry: Symmetry, drawings: [Drawing]) 
   var candidates = List<Variant>()
   for drawing in drawings {
     for facing in symmetry.facings() {
-      candidates.push(Variant { pair: drawing.pair.facing(facing), line: drawing.line, facing })
+      pair = drawing.pair.facing(facing)
+      pattern = Pattern(pair.before, pair.after, names)
+      candidates.push(Variant { pair, pattern, line: drawing.line, facing })
     }
   }
 
-  Rule { name, mode, variants: without_repeats(candidates) }
+  Rule { name, mode, names, variants: without_repeats(candidates) }
 }
 
 // Keeps the first of each set of identical pairs.

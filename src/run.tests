@@ -1,3 +1,4 @@
+import ./names { Names }
 import ./program { GroupKind }
 import ./rule { Drawing, Symmetry }
 import ./sketches { sketch_pair, sketch_rule, unlocked }
@@ -102,7 +103,7 @@ fn Plan.step(self, name: Str) -> Step {
   match self {
     :swap(from, to) => {
       drawing = Drawing { pair: sketch_pair("{from.name} > {to.name}"), line: 1 }
-      :rule(Frozen.of(Rule(name, :everywhere, Symmetry {}, [drawing])))
+      :rule(Frozen.of(Rule(name, :everywhere, Symmetry {}, [drawing], Names {})))
     }
     :first(plans) => group_step(:first, steps_of(plans, name))
     :random(plans) => group_step(:random, steps_of(plans, name))

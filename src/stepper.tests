@@ -39,6 +39,11 @@ test "each pair that was used is drawn as it faced" {
   expect player.press(right).contains("A: o. -> ?o   B: o -> ?\n                 .    o\n")
 }
 
+test "a pair is shown with its names, and not what they matched" {
+  var player = Player("grid\n *.\nlet G = o *\nrule slide: once\n G. -> .G")
+  expect player.press(right).contains(".*   AA\nA = slide (line 5), 1 patch\nA: G. -> .G\n")
+}
+
 test "a character has the last color that it was given" {
   var player = Player("color red o .\ncolor yellow o\n{walk}")
   expect player.screen().runs()[1].map(run => (run.text, run.style.color))
