@@ -298,6 +298,44 @@ test "eight names spin a ring of digits" with scenarios {
   with_tool(() => expect_prints("run a.txt --last", source, printed))
 }
 
+test "rules shows names as they're drawn, and counts those that trade places once" with scenarios {
+  source = """
+    grid
+      o*.
+    let G = o *
+    let H = * o o
+    let W = not o *
+    rule swap: once, rotate
+      GH -> HG
+    rule trade: once, mirror
+      GW -> WG
+    rule copy: once, mirror
+      GH -> GG
+    """
+  printed = """
+    swap: once, 2 different pairs
+      A (line 7)
+        GH -> HG
+      B (line 7, turned right)
+        G -> H
+        H    G
+
+    trade: once, 2 different pairs
+      A (line 9)
+        GW -> WG
+      B (line 9, mirrored)
+        WG -> GW
+
+    copy: once, 2 different pairs
+      A (line 11)
+        GH -> GG
+      B (line 11, mirrored)
+        HG -> GG
+
+    """
+  with_tool(() => expect_prints("rules a.txt", source, printed))
+}
+
 test "a name that has nothing to write is a mistake at its row" with scenarios {
   source = "grid\n  o.\n  ..\nlet G H = o *\nrule fall: once\n  H. -> .H\n\n  G -> .\n  .    H\n"
   message = "the name 'H' isn't in this pair's before picture, so it has no character to write. Put it there too, or draw a plain character here"

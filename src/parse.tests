@@ -89,6 +89,19 @@ test count_facings {
   "once, rotate, mirror" => 8
 }
 
+fn count_swaps(let_lines: Str) -> Int {
+  parse("grid\n a\n{let_lines}\nrule r: once, rotate\n GH -> HG").rules()[0].variants.size
+}
+
+test count_swaps {
+  "let G = o *\nlet H = * o * *"       => 2
+  "let G = not o *\nlet H = not * o o" => 2
+  "let G = any\nlet H = any"           => 2
+  "let G = o *\nlet H = not o *"       => 4
+  "let G = a\nlet H = a b"             => 4
+  "let G = any\nlet H = not b"         => 4
+}
+
 fn locks_of(lock_lines: Str) -> Picture { parse("grid\n #Eñ\n .x#\n{lock_lines}").grid.locks.value }
 
 test "a lock covers each character that it lists, and no other" {

@@ -1,4 +1,5 @@
-// A pair of pictures with its names looked up, so that a search never has to.
+// A pair of pictures with its names looked up, so that a search never has to. It doesn't keep
+// what the names were called, so two pairs are identical just when their patterns are equal.
 import ./names { Meaning, Name, Names }
 import ./picture { Picture, Place, wildcard }
 

@@ -58,6 +58,13 @@ test "a symmetric pattern is chosen no more often than a lopsided one" {
   expect counts.values().all(count => 350 <= count <= 450)
 }
 
+test "a pattern whose names trade places is chosen no more often than a lopsided one" {
+  rule = sketch_rule(:once, "GH > HG, bc > yy", Symmetry { rotates: true, mirrors: true })
+  counts = outcomes(rule, "o*bc")
+  expect counts.keys().sorted() == ["*obc", "o*yy"]
+  expect counts.values().all(count => 540 <= count <= 660)
+}
+
 test "a symmetric pattern wins no more than its share of collisions" {
   // All three want the middle cell. They look the same in eight, four and two of their facings.
   rule =

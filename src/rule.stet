@@ -35,7 +35,7 @@ pub type Rule {
 }
   claim every variant in @variants { variant.is_ready(@names) }
   // A symmetric pattern gets no extra chances from its identical rotations.
-  claim are_all_different(@variants)
+  claim are_all_different(@variants, @names)
 
 // Its pattern is its pair, with these names looked up.
 pub spec fn Variant.is_ready(self, names: Names) -> Bool {
@@ -44,8 +44,32 @@ pub spec fn Variant.is_ready(self, names: Names) -> Bool {
   @pattern.is_for(@pair.before, @pair.after, names)
 }
 
-pub spec fn are_all_different(variants: [Variant]) -> Bool {
-  every j in 0..variants.size, i in 0..j { variants[i].pair != variants[j].pair }
+pub spec fn are_all_different(variants: [Variant], names: Names) -> Bool {
+  every j in 0..variants.size, i in 0..j {
+    not variants[i].pair.is_identical(variants[j].pair, names)
+  }
+}
+
+// Renaming one for one, in both pictures, turns this pair into the other. So two of its cells are
+// alike just when they are in the other, and each has the same plain character or the same meaning.
+pub spec fn Pair.is_identical(self, other: Pair, names: Names) -> Bool {
+  opaque
+
+  @before.is_same_size(other.before)
+    and every row in 0..@before.height(), column in 0..@before.width {
+      is_renamed(@before.at(row, column), other.before.at(row, column), self, other, names)
+        and is_renamed(@after.at(row, column), other.after.at(row, column), self, other, names)
+    }
+}
+
+// `from` is to the first pair what `to` is to the second.
+spec fn is_renamed(from: Char, to: Char, first: Pair, second: Pair, names: Names) -> Bool {
+  if not (names.has(from) or names.has(to)) { return from == to }
+  names.get(from)?.meaning == names.get(to)?.meaning
+    and first.before.is_same_size(second.before)
+    and every row in 0..first.before.height(), column in 0..first.before.width {
+      (first.before.at(row, column) == from) == (second.before.at(row, column) == to)
+    }
 }
 
 pub spec fn Symmetry.asks_for(self, facing: Facing) -> Bool {
@@ -85,10 +109,12 @@ pub fn Rule.new(
 ) -> Rule {
   claim result.name == name and result.mode == mode and result.names == names
 
-  // It holds each drawing in every facing that was asked for.
+  // It holds each drawing in every facing that was asked for, or a pair that's identical to that.
   claim every drawing in drawings, facing: Facing {
     if symmetry.asks_for(facing) {
-      any variant in result.variants { variant.pair.is_view_of(drawing.pair, facing) }
+      any variant in result.variants, view: Pair {
+        view.is_view_of(drawing.pair, facing) and variant.pair.is_identical(view, names)
+      }
     }
   }
 
@@ -108,21 +134,22 @@ pub fn Rule.new(
     }
   }
 
-  Rule { name, mode, names, variants: without_repeats(candidates) }
+  Rule { name, mode, names, variants: without_repeats(candidates, proof_only(names)) }
 }
 
 // Keeps the first of each set of identical pairs.
-fn without_repeats(candidates: [Variant]) -> List<Variant> {
-  claim are_all_different(result)
+fn without_repeats(candidates: [Variant], names: ProofOnly<Names>) -> List<Variant> {
+  proved require every candidate in candidates { candidate.is_ready(names) }
+  claim are_all_different(result, names)
   claim every candidate in candidates {
-    any kept in result { kept.pair == candidate.pair }
+    any kept in result { kept.pair.is_identical(candidate.pair, names) }
   }
 
   claim every kept in result { candidates.has(kept) }
 
   var variants = List<Variant>()
   for candidate in candidates {
-    if not variants.any(kept => kept.pair == candidate.pair) { variants.push(candidate) }
+    if not variants.any(kept => kept.pattern == candidate.pattern) { variants.push(candidate) }
   }
 
   variants

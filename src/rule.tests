@@ -32,3 +32,27 @@ test "a symmetric before picture keeps the turns that have different after pictu
 test "a rotation that's also drawn by hand counts once" {
   expect pairs_of("ab > cd, ba > dc, ab > cd", rotate) == pairs_of("ab > cd", rotate)
 }
+
+// In a sketch, G and H have one meaning and W has its opposite. X, Y and Z are `any`.
+test "rotations in which names trade places count once, and the first is kept" {
+  expect pairs_of("XY > YX", both) == sketch_pairs("XY > YX, X Y > Y X")
+  expect pairs_of("GH > HG", both).size == 2
+  expect pairs_of("GH XY > HG YX", both).size == 4
+  expect pairs_of("XY Z. > XZ Y.", both).size == 4
+  expect pairs_of("H. > .H, G. > .G", Symmetry {}) == sketch_pairs("H. > .H")
+}
+
+test "a renaming keeps each meaning, is one for one, and covers both pictures" {
+  expect pairs_of("GW > WG", rotate).size == 4
+  expect pairs_of("GT > TG", rotate).size == 4
+  expect pairs_of("GH > GG", rotate).size == 4
+  expect pairs_of("GG > .., GH > ..", Symmetry {}).size == 2
+  expect pairs_of("XXY > ...", mirror).size == 2
+}
+
+// O stands for o alone.
+test "a name is never identical to a wildcard or a plain character" {
+  expect pairs_of("X? > ..", mirror).size == 2
+  expect pairs_of("Oo > ..", mirror).size == 2
+  expect pairs_of("X. > ?o, X. > Xo", Symmetry {}).size == 2
+}
