@@ -65,8 +65,18 @@ fn matches_at(grid: Grid, rule: Rule, variant: Size, top: Size, left: Size) -> B
   require left + rule.variants[variant].pair.before.width <= grid.cells.width
   claim result == is_match(grid, rule.variants[variant].pair, rule.names, top, left)
 
+  // Plain characters rule out the most places for the least work, so they go first.
+  rows = rule.variants[variant].pattern.rows
+  for row, cells in rows {
+    for column, cell in cells {
+      if cell.wanted is :plain(wanted) and wanted != grid.cells.at(top + row, left + column) {
+        return false
+      }
+    }
+  }
+
   var changes = false
-  for row, cells in rule.variants[variant].pattern.rows {
+  for row, cells in rows {
     for column, cell in cells {
       found = grid.cells.at(top + row, left + column)
       if not cell.wanted.accepts(found, grid.cells, top, left) { return false }

@@ -138,17 +138,17 @@ pub fn Rule.new(
 }
 
 // Keeps the first of each set of identical pairs.
-fn without_repeats(candidates: [Variant], names: ProofOnly<Names>) -> List<Variant> {
+fn without_repeats(take candidates: List<Variant>, names: ProofOnly<Names>) -> List<Variant> {
   proved require every candidate in candidates { candidate.is_ready(names) }
   claim are_all_different(result, names)
-  claim every candidate in candidates {
+  claim every candidate in old candidates {
     any kept in result { kept.pair.is_identical(candidate.pair, names) }
   }
 
-  claim every kept in result { candidates.has(kept) }
+  claim every kept in result { (old candidates).has(kept) }
 
   var variants = List<Variant>()
-  for candidate in candidates {
+  for candidate in take candidates {
     if not variants.any(kept => kept.pattern == candidate.pattern) { variants.push(candidate) }
   }
 

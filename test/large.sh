@@ -27,3 +27,23 @@ test "$("$PROGRAM" run deep --last)" = b
 
 "$PROGRAM" example maze > maze
 test "$("$PROGRAM" run maze --seed 1 --last | sed -n 4p)" = '#...#.#.#...#.#...#.....#.....#.#...#'
+
+# The checksum is of the frames that these printed before there were names.
+for example in maze sand path frogs triangle; do
+  "$PROGRAM" example "$example" > plain
+  for seed in 1 2 -7; do "$PROGRAM" run plain --seed "$seed"; done
+done > frames
+test "$(cksum < frames)" = '197653260 1551663'
+
+# Eight names of ten characters each stand for a hundred million plain pairs, so this only ends if
+# they aren't tried one by one. Spinning a ring moves digits, and never makes or loses one.
+row=$(printf '0123456789%.0s' $(seq 100))
+{
+  echo grid
+  yes " $row" | head -n 1000
+  echo 'let A B C D E F G H = 0 1 2 3 4 5 6 7 8 9'
+  printf 'repeat 3\n rule spin: everywhere, rotate, mirror\n  ABC -> HAB\n  H?D G?C\n  GFE FED\n'
+} > digits
+"$PROGRAM" run digits --last > out
+test "$(grep -c "$row" out)" -eq 0
+for digit in 0 1 2 3 4 5 6 7 8 9; do test "$(tr -cd $digit < out | wc -c)" -eq 100000; done
