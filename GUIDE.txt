@@ -109,6 +109,60 @@ but a patch that would change one doesn't match.
       .....
 
 
+NAMES
+
+A name is one character that stands for several. "let" gives one or more names:
+
+    let G = o * %      ; one of these
+    let W = not . ~    ; anything but these
+    let X Y = any      ; two names, each for anything
+
+In a before picture, a name matches any one of its characters. In an after
+picture, it writes the character that it matched. So one pair can sink three
+kinds of sand through air and water:
+
+    grid
+      o*%
+      .~.
+      ~~#
+
+    let G = o * %
+    let T = . ~
+
+    repeat
+      rule sink: everywhere
+        G -> T
+        T    G
+
+It ends like this:
+
+    .~.
+    ~~%
+    o*#
+
+Each patch chooses afresh. A name that's twice in a before picture is the same
+character both times, so XX matches aa but not ab. Different names may be the
+same character or not, so XY matches both.
+
+A name can only write what it matched, so one in an after picture has to be in
+that pair's before picture too. It writes even if the character is already
+there. Use ? to leave a cell alone.
+
+Put spaces between the names, and between the characters. None of them can be ?,
+and a name can't be =. Give each name once, and choose one that isn't in your
+grid or in a list. "let" goes at the left edge, outside any group, and holds for
+the whole program, even the lines above it.
+
+Names turn with their pictures. Two turns count as one if they only differ by
+trading names that have the same meaning. So "XY -> YX" has two ways to face,
+but "GW -> WG" has four. A name never counts as a ? or as a plain character.
+
+Locks and colors can use names too:
+
+    lock G           ; locks the cells that start as o, * or %
+    color yellow G   ; colors all three, unless a later line says otherwise
+
+
 GROUPS
 
 A program runs from top to bottom, and tries each rule one time. For anything
@@ -152,3 +206,4 @@ THINGS TO TRY
 2. Take "mirror" out of the sand. Which way does the heap lean?
 3. Give the rain a rule that lets it run off the # sideways.
 4. Draw a forest of ^ with one fire *, and make the fire spread and burn out.
+5. Add a fifth kind of sand to the layers. Then make one kind float.

@@ -17,7 +17,7 @@
 Build it with `stet build -o tmp/pictures`, and put tmp/pictures on your PATH. The [guide](GUIDE.txt) and the [examples](examples) are built in, so it needs no internet.
 
     pictures guide                           # teaches the whole language
-    pictures example maze > maze.txt         # also sand, path, frogs and triangle
+    pictures example maze > maze.txt         # also sand, path, frogs, triangle and layers
     pictures step maze.txt                   # steps forward and back with the arrow keys
     pictures run maze.txt --frames 3         # prints frames
     pictures run maze.txt --seed 7 --last    # prints only the last grid

@@ -1,6 +1,6 @@
 // The examples are built in, so that the command is all that has to be copied to a computer.
 
-pub type Example = maze | sand | path | frogs | triangle
+pub type Example = maze | sand | path | frogs | triangle | layers
 
 const files = embed "../examples/"
 

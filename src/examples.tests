@@ -44,3 +44,15 @@ test "the frogs and toads swap sides" {
 test "the triangle has the odd numbers of Pascal's first 16 rows" {
   expect count(Example.triangle.last_grid(1), '^') == 81
 }
+
+test "every grain of the layers keeps its kind and its color, and sinks as far as it can" {
+  program = parse(Example.layers.source())
+  var run = Run(program, each(1..4))
+  while run.advance() {
+    expect "o*%&".chars.all(kind => count(run.grid.cells, kind) == 18)
+  }
+
+  expect Set.of("o*%&~".chars.filter_map(kind => program.color_of(kind)?.name)).size == 5
+  for column in run.grid.cells.turned().lines() { expect not column.trim_chars("~").has('~') }
+  expect run.grid.cells.rows[..8].all(row => row.count(cell => cell == '~') == 24)
+}

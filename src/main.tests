@@ -367,7 +367,7 @@ test "a reader that goes away ends the tool with 141" with scenarios {
 
 test "an example can be saved and run" with scenarios {
   with_tool(() => {
-    expect run_command("example").stdout == "maze\nsand\npath\nfrogs\ntriangle\n"
+    expect run_command("example").stdout == "maze\nsand\npath\nfrogs\ntriangle\nlayers\n"
     write_file("mine", run_command("example frogs").stdout)
     expect run_command("run mine --last").stdout == "<<<<.>>>>\n"
     expect run_command("example llama").exit_code == 2
@@ -528,5 +528,14 @@ test "the guide's first program prints the frame that the guide shows" with scen
     write_file("rain.txt", between(printed, "as rain.txt:\n\n", "The rule says"))
     expect run_command("run rain.txt").stdout
       .contains(between(printed, "a new frame:", "The new grid"))
+  })
+}
+
+test "the guide's program with names prints the grid that the guide shows" with scenarios {
+  with_tool(() => {
+    printed = run_command("guide").stdout.replace("\n    ", "\n")
+    write_file("pond.txt", between(printed, "air and water:\n\n", "It ends"))
+    expect run_command("run pond.txt --last").stdout
+      == between(printed, "like this:\n\n", "\n\n") + "\n"
   })
 }
