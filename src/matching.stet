@@ -34,18 +34,51 @@ pub spec fn is_match(grid: Grid, pair: Pair, names: Names, top: Int, left: Int) 
   0 <= top <= grid.cells.height() - height
     and 0 <= left <= grid.cells.width - width
     and every row in 0..height, column in 0..width {
-      found = grid.cells.at(top + row, left + column)
-      wanted = pair.before.at(row, column)
-      written = filled_in(pair.after.at(row, column), pair, names, grid.cells, top, left)
-      (wanted == wildcard
-          or (names.stands_for(wanted, found)
-            and found == filled_in(wanted, pair, names, grid.cells, top, left)))
-        and (written == wildcard or grid.can_hold(top + row, left + column, written))
+      fits(grid, pair, names, top, left, row, column)
     }
     and any row in 0..height, column in 0..width {
-      written = filled_in(pair.after.at(row, column), pair, names, grid.cells, top, left)
-      written != wildcard and written != grid.cells.at(top + row, left + column)
+      changes_cell(grid, pair, names, top, left, row, column)
     }
+}
+
+// This cell of the pair sees what it wants, and any lock allows what it writes.
+spec fn fits(
+  grid: Grid,
+  pair: Pair,
+  names: Names,
+  top: Int,
+  left: Int,
+  row: Int,
+  column: Int,
+) -> Bool {
+  if not (pair.before.has(row, column) and grid.cells.has(top + row, left + column)) {
+    return false
+  }
+
+  found = grid.cells.at(top + row, left + column)
+  wanted = pair.before.at(row, column)
+  written = filled_in(pair.after.at(row, column), pair, names, grid.cells, top, left)
+  (wanted == wildcard
+      or (names.stands_for(wanted, found)
+        and found == filled_in(wanted, pair, names, grid.cells, top, left)))
+    and (written == wildcard or grid.can_hold(top + row, left + column, written))
+}
+
+spec fn changes_cell(
+  grid: Grid,
+  pair: Pair,
+  names: Names,
+  top: Int,
+  left: Int,
+  row: Int,
+  column: Int,
+) -> Bool {
+  if not (pair.before.has(row, column) and grid.cells.has(top + row, left + column)) {
+    return false
+  }
+
+  written = filled_in(pair.after.at(row, column), pair, names, grid.cells, top, left)
+  written != wildcard and written != grid.cells.at(top + row, left + column)
 }
 
 pub spec fn Patch.matches(self, rule: Rule, grid: Grid) -> Bool {
@@ -65,11 +98,15 @@ fn matches_at(grid: Grid, rule: Rule, variant: Size, top: Size, left: Size) -> B
   require left + rule.variants[variant].pair.before.width <= grid.cells.width
   claim result == is_match(grid, rule.variants[variant].pair, rule.names, top, left)
 
+  spec pair = rule.variants[variant].pair
+  proof unfold rule.variants[variant].is_ready(rule.names)
+
   // Plain characters rule out the most places for the least work, so they go first.
   rows = rule.variants[variant].pattern.rows
   for row, cells in rows {
     for column, cell in cells {
       if cell.wanted is :plain(wanted) and wanted != grid.cells.at(top + row, left + column) {
+        prove not fits(grid, pair, rule.names, top, left, row, column)
         return false
       }
     }
@@ -78,6 +115,17 @@ fn matches_at(grid: Grid, rule: Rule, variant: Size, top: Size, left: Size) -> B
   var changes = false
   for row, cells in rows {
     for column, cell in cells {
+      invariant every down in 0..pair.before.height(), across in 0..pair.before.width {
+        if (down, across) < (row, column) { fits(grid, pair, rule.names, top, left, down, across) }
+      }
+
+      invariant changes == any down in 0..pair.before.height(), across in 0..pair.before.width {
+        (down, across) < (row, column)
+          and changes_cell(grid, pair, rule.names, top, left, down, across)
+      }
+
+      prove cell.wanted.is_for(pair.before.at(row, column), pair.before, rule.names)
+      prove cell.written.is_for(pair.after.at(row, column), pair.before, rule.names)
       found = grid.cells.at(top + row, left + column)
       if not cell.wanted.accepts(found, grid.cells, top, left) { return false }
 

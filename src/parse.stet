@@ -193,9 +193,16 @@ fn parse_lock(block: Block, names: Names, cells: Picture) -> Picture {
     fail block.mistake("'lock' takes characters after it or a picture under it, but not both")
   }
 
-  symbols = listed.chars.filter(symbol => symbol != ' ')
+  symbols = listed.char_list()
   var meanings = List<Frozen<Meaning>>()
-  for symbol in symbols {
+  for at, symbol in symbols {
+    invariant every found: Char {
+      meanings.any(each => each.allows(found))
+        == any done in symbols[..at] { done != ' ' and names.stands_for(done, found) }
+    }
+
+    if symbol == ' ' { continue }
+
     meaning = names.resolve(symbol)
     if not cells.rows.any(row => row.any(cell => meaning.allows(cell))) {
       fail block.mistake(
@@ -208,10 +215,6 @@ fn parse_lock(block: Block, names: Names, cells: Picture) -> Picture {
     }
 
     meanings.push(meaning)
-  }
-
-  prove every symbol: Char {
-    symbols.has(symbol) == (symbol != ' ' and listed.char_list().has(symbol))
   }
 
   locks_where(cells, (row, column) => meanings.any(each => each.allows(cells.at(row, column))))

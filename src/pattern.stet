@@ -13,7 +13,7 @@ pub data Cell { wanted: Slot, written: Slot }
 
 pub data Pattern { rows: List<List<Cell>> }
 
-spec fn Slot.is_for(self, symbol: Char, before: Picture, names: Names) -> Bool {
+pub spec fn Slot.is_for(self, symbol: Char, before: Picture, names: Names) -> Bool {
   match self {
     :wildcard => symbol == wildcard
     :plain(own) => own == symbol and symbol != wildcard and not names.has(symbol)

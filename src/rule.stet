@@ -1,4 +1,6 @@
 // A rule: pairs of before and after pictures, and the different ways that they may face.
+part proofs/rule
+
 import ./names { Names }
 import ./pattern { Pattern }
 import ./picture { Picture }
@@ -134,6 +136,12 @@ pub fn Rule.new(
     }
   }
 
+  prove every drawing in drawings, facing: Facing {
+    if symmetry.asks_for(facing) {
+      any candidate in candidates { candidate.pair.is_view_of(drawing.pair, facing) }
+    }
+  }
+
   Rule { name, mode, names, variants: without_repeats(candidates, proof_only(names)) }
 }
 
@@ -146,6 +154,12 @@ fn without_repeats(take candidates: List<Variant>, names: ProofOnly<Names>) -> L
   }
 
   claim every kept in result { (old candidates).has(kept) }
+
+  prove every a in candidates, b in candidates {
+    (a.pattern == b.pattern) == a.pair.is_identical(b.pair, names)
+  } by {
+    patterns_tell_identity(a, b, names)
+  }
 
   var variants = List<Variant>()
   for candidate in take candidates {
