@@ -6,7 +6,55 @@ import ./picture { Picture, wildcard }
 
 const forms = "'let G = o * %', 'let W = not . ~' or 'let X Y = any'"
 
+// One of these words is this character.
+spec fn spells(words: [Str], symbol: Char) -> Bool {
+  any word in words { word.char_list() == [symbol] }
+}
+
+// The words after a `let` line's `=` give this meaning.
+spec fn says(words: [Str], meaning: Meaning) -> Bool {
+  first = words.first() else return false
+  if words.size == 1 and first == "any" { return meaning.is_negated and meaning.listed.is_empty() }
+  meaning.is_negated == (first == "not") and every symbol: Char {
+    meaning.listed.has(symbol) == spells(if first == "not" { words[1..] } else { words }, symbol)
+  }
+}
+
+// The line has this name before its `=`.
+spec fn has_name(block: Block, symbol: Char) -> Bool {
+  opaque
+
+  words = block.text.words().list()
+  words.find("=") is some(equals) and equals >= 1 and spells(words[1..equals], symbol)
+}
+
+spec fn has_meaning(block: Block, meaning: Meaning) -> Bool {
+  opaque
+
+  words = block.text.words().list()
+  words.find("=") is some(equals) and says(words[equals + 1..], meaning)
+}
+
 pub fn parse_lets(blocks: [Block]) -> Names {
+  // Each name is given once, and means what its `let` says.
+  claim if succeeds {
+    every j in 0..result.all.size, i in 0..j { result.all[i].symbol != result.all[j].symbol }
+      and every name in result.all {
+        any block in blocks {
+          block.line == name.line
+            and has_name(block, name.symbol)
+            and has_meaning(block, name.meaning.value)
+        }
+      }
+  }
+
+  // None is left out.
+  claim if succeeds {
+    every block in blocks, symbol: Char {
+      if has_name(block, symbol) { result.has(symbol) }
+    }
+  }
+
   var names = Names {}
   for block in blocks {
     (symbols, meaning) = parse_let(block)
@@ -35,6 +83,11 @@ pub fn parse_lets(blocks: [Block]) -> Names {
 
 // The names on this line, and what they stand for.
 fn parse_let(block: Block) -> (List<Char>, Frozen<Meaning>) {
+  claim if succeeds {
+    has_meaning(block, result.1.value)
+      and every symbol: Char { result.0.has(symbol) == has_name(block, symbol) }
+  }
+
   if not block.children.is_empty() {
     fail block.mistake(
       "'let' has nothing under it. Write it on one line, and don't indent the next"
@@ -58,6 +111,10 @@ fn parse_let(block: Block) -> (List<Char>, Frozen<Meaning>) {
 }
 
 fn parse_symbols(block: Block, words: [Str]) -> List<Char> {
+  claim if succeeds {
+    every symbol: Char { result.has(symbol) == spells(words, symbol) }
+  }
+
   var symbols = List<Char>()
   for word in words {
     [symbol] = word.char_list() else fail block.mistake(
@@ -80,7 +137,7 @@ fn parse_symbols(block: Block, words: [Str]) -> List<Char> {
 }
 
 pub fn expect_no_names(start: Picture, names: Names) {
-  claim succeeds == every name in names.all, row in start.rows { not row.has(name.symbol) }
+  claim succeeds == names.are_absent_from(start)
 
   if names.all.first_where(name => start.rows.any(row => row.has(name.symbol))) is some(name) {
     fail Mistake {

@@ -1,8 +1,9 @@
 // Names: characters that stand for others, as a program's `let` lines say.
-import ./picture { wildcard }
+import ./picture { Picture, wildcard }
 
 // The characters that a name stands for. `any` is `not` with nothing listed.
 pub type Meaning { pub readonly is_negated: Bool, pub readonly listed: List<Char> }
+  claim every j in 0..@listed.size, i in 0..j { @listed[i] < @listed[j] }
 
 pub fn Meaning.new(is_negated: Bool, symbols: [Char]) -> Meaning {
   claim result.is_negated == is_negated
@@ -12,6 +13,17 @@ pub fn Meaning.new(is_negated: Bool, symbols: [Char]) -> Meaning {
   var listed = symbols.sorted()
   listed.dedup()
   Meaning { is_negated, listed }
+}
+
+// Meanings are equal just when they list the same characters, with `not` on both or neither.
+pub proof fn order_and_repeats_are_ignored(a: Meaning, b: Meaning) {
+  claim (a == b)
+    == (a.is_negated == b.is_negated
+      and every symbol: Char { a.listed.has(symbol) == b.listed.has(symbol) })
+
+  if every symbol: Char { a.listed.has(symbol) == b.listed.has(symbol) } {
+    same_members_sorted(a.listed, b.listed, (x, y) => x < y)
+  }
 }
 
 pub fn Meaning.allows(self, symbol: Char) -> Bool {
@@ -43,4 +55,8 @@ pub fn Names.resolve(self, symbol: Char) -> Frozen<Meaning> {
 // The symbol is this character, or is a name for it.
 pub spec fn Names.stands_for(self, symbol: Char, found: Char) -> Bool {
   if @get(symbol) is some(name) { name.meaning.allows(found) } else { symbol == found }
+}
+
+pub spec fn Names.are_absent_from(self, cells: Picture) -> Bool {
+  every row in 0..cells.height(), column in 0..cells.width { not @has(cells.at(row, column)) }
 }

@@ -19,6 +19,20 @@ pub fn parse(source: Str) -> Program {
     }
   }
 
+  // Its names are those of all its `let` lines, wherever they are.
+  claim if succeeds {
+    any outline.read_blocks(_) returned blocks {
+      lets.parse_lets(blocks.filter(block => keyword(block) == "let")) returns names
+        and result.names == names
+    }
+  }
+
+  // No name is in the starting grid, and every rule knows all of the names.
+  claim if succeeds {
+    result.names.are_absent_from(result.grid.cells)
+      and every step in result.steps { step.knows(result.names) }
+  }
+
   var start: Picture? = none, lock_blocks = List<Block>(), steps = List<Step>()
   var colors = List<Coloring>()
   blocks = outline.read_blocks(source) catch Stray(stray) {
@@ -272,6 +286,8 @@ fn parse_color(block: Block, names: Names) -> List<Coloring> {
 }
 
 fn parse_step(block: Block, names: Names) -> Step {
+  claim if succeeds { result.knows(names) }
+
   // A rule or a group is of the kind that its first word names.
   claim if succeeds {
     match result {
@@ -301,6 +317,8 @@ fn parse_group(block: Block, kind: GroupKind, names: Names) -> Step {
   claim if succeeds {
     result is :group(group) and group.kind == kind and group.steps.size == block.children.size
   }
+
+  claim if succeeds { result.knows(names) }
 
   if kind is not :repeat(_) { expect_keyword_alone(block) }
   if block.children.is_empty() {

@@ -45,6 +45,14 @@ pub spec fn Group.holds(self, rule: Rule) -> Bool {
   any step in @steps { step.holds(rule) }
 }
 
+// Every rule in this step was read with these names.
+pub spec fn Step.knows(self, names: Names) -> Bool {
+  match self {
+    :rule(rule) => rule.names == names
+    :group(group) => every step in group.steps { step.knows(names) }
+  }
+}
+
 // Some rule in this step matches somewhere.
 pub spec fn Step.has_match(self, grid: Grid) -> Bool {
   match self {

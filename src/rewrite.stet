@@ -3,7 +3,7 @@
 import random
 import ./grid { Grid }
 import ./matching { Patch, filled_in, find_matches, has_match }
-import ./picture { Picture, wildcard }
+import ./picture { Picture, Place, wildcard }
 import ./rule { Rule }
 
 // What the patch's after picture has over this cell of the grid. Outside it, that's the wildcard.
@@ -67,6 +67,44 @@ pub spec fn is_application(rule: Rule, patches: [Patch], before: Grid, after: Gr
         }
       }
     }
+}
+
+// A name stands for one character throughout a replacement, and it's one that its `let` allows.
+pub proof fn name_keeps_its_character(
+  rule: Rule,
+  patches: [Patch],
+  before: Grid,
+  after: Grid,
+  patch: Patch,
+  place: Place,
+) {
+  require is_application(rule, patches, before, after) and patches.has(patch)
+  require patch.variant < rule.variants.size
+
+  spec pair = rule.variants[patch.variant].pair
+
+  require pair.before.has(place.row, place.column)
+
+  spec symbol = pair.before.at(place.row, place.column)
+  spec found = before.cells.at(patch.top + place.row, patch.left + place.column)
+  claim if rule.names.get(symbol) is some(name) {
+    name.meaning.allows(found)
+      and every row in 0..pair.before.height(), column in 0..pair.before.width {
+        (down, across) = (patch.top + row, patch.left + column)
+        (pair.before.at(row, column) != symbol or before.cells.at(down, across) == found)
+          and (pair.after.at(row, column) != symbol or after.cells.at(down, across) == found)
+      }
+  }
+
+  unfold is_application(rule, patches, before, after)
+}
+
+// No rule ever puts a name in the grid.
+pub proof fn names_stay_out(rule: Rule, patches: [Patch], before: Grid, after: Grid) {
+  require is_application(rule, patches, before, after) and rule.names.are_absent_from(before.cells)
+  claim rule.names.are_absent_from(after.cells)
+
+  unfold is_application(rule, patches, before, after)
 }
 
 // Returns the patches that were replaced.
