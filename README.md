@@ -1,6 +1,6 @@
 # Little Pictures That Rewrite
 
-`pictures` runs a small language of before-and-after pictures, which grow mazes, move sand and solve puzzles on a grid. Rules can rotate, apply once or everywhere, and sit in nested groups. Each frame marks which rule changed each patch.
+`pictures` runs a small language of before-and-after pictures, which grow mazes, move sand and solve puzzles on a grid. Rules can rotate, apply once or everywhere, and sit in nested groups. With `let`, one name can stand for several characters. Each frame marks which rule changed each patch.
 
     grid
       o.o.o
@@ -38,11 +38,13 @@ These hold for any program, grid and seed. Each says where its proof stops.
 - A cell that none of them writes stays as it was, and a `?` writes nothing.
 - A rule that matches makes a replacement. `once` makes just one, and `everywhere` leaves out only a match that collides with one that it made.
 
-**Locks.** A cell is locked just when a `lock` lists its character or draws an x on it, and a locked cell always has its starting character. Splitting the file into lines and keywords is only tested.
+**Locks.** A cell is locked just when a `lock` lists its character or a name for it, or draws an x on it, and a locked cell always has its starting character. Splitting the file into lines and keywords is only tested.
 
 **Pairs.** When a pair's rows are accepted, its before picture is their first words and its after picture is their last. No such row is an arrow with a picture on just one side. Finding those rows in the file is only tested, and so are accepting the right ones and saying which side is missing.
 
-**Rotations.** A rule turns just when it says `rotate`, and mirrors just when it says `mirror`. It holds each of its pairs in every facing that was asked for, holds nothing else, and never holds the same pair twice. Luck chooses from a list that has each match exactly once. That the choice then comes out even is only tested, and so are labels such as "turned left".
+**Names.** When the `let` lines are accepted, each of their names is given once and means what its line says, whatever the order and repeats of its list. Every rule is read with all of them. In a replacement, a name's cells in the before picture all held one character, which its `let` allows, and its cells in the after picture get that character. No name is in the starting grid, and no replacement puts one there. Which lines are refused is only tested, and so are the messages.
+
+**Rotations.** A rule turns just when it says `rotate`, and mirrors just when it says `mirror`. It holds each of its pairs in every facing that was asked for, or one that's identical to that, and holds nothing else. It never holds two identical pairs, counting those that only differ by trading names of the same meaning, one for one. Luck chooses from a list that has each match exactly once. That the choice then comes out even is only tested, and so are labels such as "turned left" and that the first of identical pairs is the one that's kept.
 
 **Groups.** A program makes a frame if any of its rules matches the starting grid. A group is of the kind that its word names. Once it's reached, a `repeat` goes on until nothing in it matches or it has had its count of rounds, and it never has more than that count. `first` and `random` change something if anything in them matches. The search for the next frame always ends, though a program may make frames forever. That every step of a program or a `repeat` gets its turn, in order, is only tested. So is which step `first` or `random` runs, and that it's just one.
 
@@ -54,11 +56,13 @@ The proofs are about code that runs to its end, so they don't rule out a crash o
 
 ## What's only tested
 Besides the jobs named above:
-- Reading the grid's picture, that no rule in the file is left out, how groups nest, their counts, colors, and the messages for mistakes. Generated trees of rules and groups are written out and read back.
+- Reading the grid's picture, that no rule in the file is left out, how groups nest, their counts, colors (with or without names), and the messages for mistakes. Generated trees of rules and groups are written out and read back.
 - That a comment never cuts a picture's row short unless there's a space or a tab before it. A semicolon is tried after each character of every kind of line.
 - That `step` refuses to start without a keyboard or a screen, and leaves the terminal as it was.
 - Whole runs of nested `repeat`, `first` and `random`, which are compared with a simple model. That `random` chooses evenly is counted over many seeds.
+- Whole rules with names, from their text to the grid that they leave, which are compared with a model that spells out every plain pair and tries every renaming.
+- That a program without `let` gives the frames that it gave before there were names. The five older examples are checked for three seeds. Speed is only measured by hand.
 - Laying out the printed frames and the stepping screen. The two are compared with each other for several seeds.
 
 ## What's checked as it runs
-A cell that's read or written has to be inside its picture, the two pictures of a pair have to be the same size, and no number may overflow. Where the compiler can't prove one of those, it's checked, and the program stops if it fails.
+A cell that's read or written has to be inside its picture, the two pictures of a pair have to be the same size, a name in an after picture has to be in its before picture, the starting grid can't hold a `?`, and no number may overflow. Where the compiler can't prove one of those, it's checked, and the program stops if it fails.
