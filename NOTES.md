@@ -35,5 +35,5 @@ GUIDE.txt defines the language. Beyond it:
 - A name writes the character that it matched in the grid as it was. That's a write even over the same character. Whether a patch changes something, or a locked cell, goes by the actual characters.
 - A pair has one letter and one line of the legend for each way that it faces, whatever its names matched. A name's cell that didn't change gets the small letter. `rules` and `step` show names as they're drawn.
 - A name in an after picture that isn't in its before picture is reported at the top such row. A name in the starting grid is reported at its `let`, one that's given twice at the later `let`, and one in a list at the `let` that lists it.
-- The `let` lines are read first, so a mistake in one is reported ahead of one in a grid, a lock, a color or a rule.
+- The `let` lines are read first, so a mistake in one is reported ahead of one in a grid, a lock, a color or a rule. A name in the starting grid is only noticed once the grid is read.
 - Programs are UTF-8, with either kind of line ending, and are indented by spaces or tabs.

@@ -375,8 +375,20 @@ test "a semicolon anywhere begins a comment, unless it would cut a row short" (n
   }
 }
 
+const sample_with_names = """
+  let G H = o *
+  grid
+    o*.
+  lock W
+  color red G
+  rule swap: once, rotate
+    GHX -> HG?
+  let W = not o *
+  let X = any
+  """
+
 test "a damaged program is read, or is refused at one of its lines" (damage: List<(u16, Char?)>) {
-  var symbols = sample.char_list()
+  var symbols = each(sample, sample_with_names).char_list()
   for (position, replacement) in damage.first_items(4) {
     at = Int(position) % symbols.size
     if replacement is some(symbol) { symbols[at] = symbol } else { _ = symbols.remove(at) }
