@@ -1,5 +1,8 @@
 # Notes
 
+## Open question
+- With `wrap`, may a picture be wider or taller than the grid? The ticket doesn't say, and such a patch comes round onto its own cells. For now it may, so `rotate` also tries a pair's tall facings on a grid of one row. Where it would write two different characters to one cell, it doesn't match, since rule 2 says that it's drawn in full.
+
 ## Rules that must always hold
 1. Replacements made together all match the grid as it was.
 2. Replacements made together never write to the same cell, and each is drawn in full.
@@ -12,6 +15,8 @@
 9. A comment never cuts a row of my picture short unless I put a space or a tab before it.
 10. A name stands for one character throughout a replacement, always one that its `let` allows, and never appears in my grid.
 11. A program without `let` gives the same frames as it did before there were names, for every seed, and as quickly.
+12. With `wrap`, no place is special. If I slide the grid and its locks round by any number of rows and columns, the same patches match, slid with it, and each has the same chance.
+13. A program without `wrap` gives the same frames as it did before edges could join, for every seed, and as quickly.
 
 ## Other rules
 GUIDE.txt defines the language. Beyond it:
@@ -19,14 +24,14 @@ GUIDE.txt defines the language. Beyond it:
 - Drawing a character over itself is a write, even on a locked cell, so two replacements that both redraw a cell aren't made together. It isn't a change, so a lock allows it.
 - Rotations are identical only when both of their pictures are, with `?` counted as part of the picture. So `a? -> b?` has four different rotations, and each gets a chance.
 - Two pairs of a rule, or their rotations, are also identical if renaming one for one, in both pictures, turns one into the other, and each name keeps its meaning. Meanings are the same if both are `any`, or both list the same characters, in any order, with `not` on both or neither. A name is never identical to `?` or to a plain character. The first of identical pairs is kept.
-- Only a grid that fits on a screen has to be quick. There, a pair with eight names of ten characters each is about as quick as one with plain characters.
+- Only a program that could be drawn by hand, with a grid that fits on a screen, has to be quick. There, a pair with eight names of ten characters each is about as quick as one with plain characters.
 - Keywords, messages and the guide are in English. Names, rules' names, comments and pictures may use letters such as ñ.
 - There's no limit on frames, so `run` on a program that never ends goes on until it's stopped.
 - A rule's pairs and their rotations are lettered A to Z, as `pictures rules` shows. Any more share the mark `*`, with `+` as its small letter.
 - Where patches share a cell that didn't change, it has the small letter of one of them.
 - `run` prints the marks under the grid when the two wouldn't fit in 80 columns. It prints no colors.
 - In `step`, Enter, Home, End and Escape do what →, `b`, `e` and `q` do, and ↑ and ↓ scroll. Stepping or beginning again pauses. After the largest seed, `n` goes to the smallest.
-- A `?` has to lie inside the grid, like the rest of its picture.
+- Without `wrap`, a `?` has to lie inside the grid, like the rest of its picture.
 - A rule's row of just two words lacks its after picture if the second is `->`, or else its before picture if the first is. The top such row is reported, even if spaces in the picture's place put it out of line with the other rows.
 - Only a line's first `;` counts. One that touches a picture's row is reported ahead of that row's width or its missing picture.
 - The starting grid can't contain `?`. Locking a character that isn't in it is a mistake, and so is locking a name that has none of its characters in it.
@@ -36,4 +41,8 @@ GUIDE.txt defines the language. Beyond it:
 - A pair has one letter and one line of the legend for each way that it faces, whatever its names matched. A name's cell that didn't change gets the small letter. `rules` and `step` show names as they're drawn.
 - A name in an after picture that isn't in its before picture is reported at the top such row. A name in the starting grid is reported at its `let`, one that's given twice at the later `let`, and one in a list at the `let` that lists it.
 - The `let` lines are read first, so a mistake in one is reported ahead of one in a grid, a lock, a color or a rule. A name in the starting grid is only noticed once the grid is read.
+- A `wrap` with more words after it, with lines under it, or inside a group or a rule is a mistake at its line, and so is a second `wrap`. A picture's row may still spell `wrap`.
+- With `wrap`, each way that a pair faces has one patch for each cell that its top left corner can lie on. So `aa -> bb` has two patches on the grid `aa`, though they cover the same cells.
+- A patch that runs over an edge counts as one in the legend, and its letters go on the cells that it covers, on both sides. `wrap` changes nothing in how `run` and `step` lay out the grid, or in what `rules` prints.
+- A slid grid has the same chances, but the same seed may choose other patches on it.
 - Programs are UTF-8, with either kind of line ending, and are indented by spaces or tabs.
