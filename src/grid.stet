@@ -9,6 +9,7 @@ pub type Grid {
   pub readonly cells: Picture,
   pub readonly start: Frozen<Picture>,
   pub readonly locks: Frozen<Picture>,
+  pub readonly wraps: Bool,  // Its opposite edges join.
 }
   claim @cells.is_same_size(@start.value) and @cells.is_same_size(@locks.value)
   // A name copies whatever a cell holds, and a wildcard would be taken for no write at all.
@@ -18,12 +19,13 @@ pub type Grid {
     if @locks.at(row, column) == locked { @cells.at(row, column) == @start.at(row, column) }
   }
 
-pub fn Grid.new(start: Picture, locks: Picture) -> Grid {
+pub fn Grid.new(start: Picture, locks: Picture, wraps: Bool = false) -> Grid {
   require start.is_same_size(locks)
   require start.rows.all(row => not row.has(wildcard))
   claim result.cells == start and result.start.value == start and result.locks.value == locks
+  claim result.wraps == wraps
 
-  Grid { cells: start, start: Frozen.of(start), locks: Frozen.of(locks) }
+  Grid { cells: start, start: Frozen.of(start), locks: Frozen.of(locks), wraps }
 }
 
 pub fn Grid.can_hold(self, row: Int, column: Int, symbol: Char) -> Bool {
@@ -39,7 +41,7 @@ pub fn Grid.cover(edit self, sheet: Picture) {
     sheet.at(row, column) == wildcard or @can_hold(row, column, sheet.at(row, column))
   }
 
-  claim @start == old @start and @locks == old @locks
+  claim @start == old @start and @locks == old @locks and @wraps == old @wraps
   claim every row in 0..sheet.height(), column in 0..sheet.width {
     symbol = sheet.at(row, column)
     @cells.at(row, column) == if symbol == wildcard { (old @cells).at(row, column) } else { symbol }

@@ -1,6 +1,6 @@
 // Shows which rule changed each patch, as a map of letters with a legend.
 import ./matching { Patch }
-import ./picture { Picture, wildcard }
+import ./picture { Picture, Place, wildcard }
 import ./rewrite
 import ./rule { Variant }
 import ./run { Change }
@@ -27,7 +27,7 @@ spec fn is_changed_by(patch: Patch, change: Change, cells: Picture, row: Int, co
   cells.has(row, column)
     and change.previous.has(row, column)
     and cells.at(row, column) != change.previous.at(row, column)
-    and rewrite.writes(change.rule.value, patch, row, column)
+    and rewrite.writes(change.rule.value, patch, change.previous, row, column)
 }
 
 // Every cell that changed has the capital of the patch that wrote it. No other cell has a capital.
@@ -40,7 +40,7 @@ pub spec fn is_map_of(map: Picture, change: Change, cells: Picture) -> Bool {
         not is_capital(mark)
       } else {
         any patch in change.patches {
-          rewrite.writes(change.rule.value, patch, row, column)
+          rewrite.writes(change.rule.value, patch, change.previous, row, column)
             and mark == letter_for(patch.variant).capital
         }
       }
@@ -93,7 +93,11 @@ fn mark_patch(edit map: Picture, patch: Patch, change: Change, cells: Picture) {
     for across in 0..pair.after.width {
       invariant map.is_same_size(cells)
         and every row in 0..cells.height(), column in 0..cells.width {
-          is_done = (row, column) < (patch.top + down, patch.left + across)
+          is_done = any y in 0..pair.after.height(), x in 0..pair.after.width {
+            (y, x) < (down, across)
+              and rewrite.lands(change.rule.value, patch, y, x, change.previous, row, column)
+          }
+
           is_marked(
             map.at(row, column),
             (old map).at(row, column),
@@ -102,7 +106,7 @@ fn mark_patch(edit map: Picture, patch: Patch, change: Change, cells: Picture) {
           )
         }
 
-      (row, column) = (patch.top + down, patch.left + across)
+      Place { row, column } = cells.wrapped(patch.top + down, patch.left + across)
       reads = pair.before.at(down, across) != wildcard
       writes = pair.after.at(down, across) != wildcard
       if writes and cells.at(row, column) != change.previous.at(row, column) {

@@ -25,6 +25,14 @@ test "each patch has the letter of the way that its rule faced" {
     == ["A = sketch (line 1), 2 patches", "B = sketch (line 1, mirrored), 1 patch"]
 }
 
+test "a patch at a corner is one patch, with its letters on every side" {
+  rule = sketch_rule(:once, "ab c? > xb y?")
+  run = first_frame(rule, unlocked("d.c ... b.a", wraps: true))
+  change = run.change else panic("the rule matches")
+  expect draw(change, run.grid.cells) == sketch("..A ... a.A")
+  expect legend(change) == ["A = sketch (line 1), 1 patch"]
+}
+
 expect letter_for(25) == Letter { capital: 'Z', small: 'z' }
 expect letter_for(26) == Letter { capital: '*', small: '+' }
 

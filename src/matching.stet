@@ -17,22 +17,28 @@ pub spec fn filled_in(
   top: Int,
   left: Int,
 ) -> Char {
-  if names.has(symbol)
-      and pair.before.find(symbol) is some(place)
-      and cells.has(top + place.row, left + place.column) {
-    return cells.at(top + place.row, left + place.column)
+  if names.has(symbol) and pair.before.find(symbol) is some(place) {
+    return cells.at_wrapped(top + place.row, left + place.column)
   }
 
   symbol
 }
 
-// The pair lies inside the grid, sees its before picture there, changes no locked cell, and changes
+// The corner is on the grid, and the picture only runs over an edge if the grid wraps.
+spec fn lies_on(grid: Grid, drawn: Picture, top: Int, left: Int) -> Bool {
+  grid.cells.has(top, left)
+    and (grid.wraps
+      or (top + drawn.height() <= grid.cells.height() and left + drawn.width <= grid.cells.width))
+}
+
+// The pair lies on the grid, sees its before picture there, changes no locked cell, and changes
 // something. Without that last part, a group that repeats could go on forever doing nothing.
 pub spec fn is_match(grid: Grid, pair: Pair, names: Names, top: Int, left: Int) -> Bool {
   height = pair.before.height()
   width = pair.before.width
-  0 <= top <= grid.cells.height() - height
-    and 0 <= left <= grid.cells.width - width
+  lies_on(grid, pair.before, top, left)
+    and height <= grid.cells.height()
+    and width <= grid.cells.width
     and every row in 0..height, column in 0..width {
       fits(grid, pair, names, top, left, row, column)
     }
@@ -51,17 +57,16 @@ spec fn fits(
   row: Int,
   column: Int,
 ) -> Bool {
-  if not (pair.before.has(row, column) and grid.cells.has(top + row, left + column)) {
-    return false
-  }
+  if not (pair.before.has(row, column) and grid.cells.has(top, left)) { return false }
 
-  found = grid.cells.at(top + row, left + column)
+  place = grid.cells.wrapped(top + row, left + column)
+  found = grid.cells.at(place.row, place.column)
   wanted = pair.before.at(row, column)
   written = filled_in(pair.after.at(row, column), pair, names, grid.cells, top, left)
   (wanted == wildcard
       or (names.stands_for(wanted, found)
         and found == filled_in(wanted, pair, names, grid.cells, top, left)))
-    and (written == wildcard or grid.can_hold(top + row, left + column, written))
+    and (written == wildcard or grid.can_hold(place.row, place.column, written))
 }
 
 spec fn changes_cell(
@@ -73,12 +78,10 @@ spec fn changes_cell(
   row: Int,
   column: Int,
 ) -> Bool {
-  if not (pair.before.has(row, column) and grid.cells.has(top + row, left + column)) {
-    return false
-  }
+  if not (pair.before.has(row, column) and grid.cells.has(top, left)) { return false }
 
   written = filled_in(pair.after.at(row, column), pair, names, grid.cells, top, left)
-  written != wildcard and written != grid.cells.at(top + row, left + column)
+  written != wildcard and written != grid.cells.at_wrapped(top + row, left + column)
 }
 
 pub spec fn Patch.matches(self, rule: Rule, grid: Grid) -> Bool {
@@ -94,8 +97,7 @@ pub spec fn has_match(rule: Rule, grid: Grid) -> Bool {
 
 fn matches_at(grid: Grid, rule: Rule, variant: Size, top: Size, left: Size) -> Bool {
   require variant < rule.variants.size
-  require top + rule.variants[variant].pair.before.height() <= grid.cells.height()
-  require left + rule.variants[variant].pair.before.width <= grid.cells.width
+  proved require lies_on(grid, rule.variants[variant].pair.before, top, left)
   claim result == is_match(grid, rule.variants[variant].pair, rule.names, top, left)
 
   spec pair = rule.variants[variant].pair
@@ -105,7 +107,8 @@ fn matches_at(grid: Grid, rule: Rule, variant: Size, top: Size, left: Size) -> B
   rows = rule.variants[variant].pattern.rows
   for row, cells in rows {
     for column, cell in cells {
-      if cell.wanted is :plain(wanted) and wanted != grid.cells.at(top + row, left + column) {
+      if cell.wanted is :plain(wanted)
+          and wanted != grid.cells.at_wrapped(top + row, left + column) {
         prove not fits(grid, pair, rule.names, top, left, row, column)
         return false
       }
@@ -126,12 +129,13 @@ fn matches_at(grid: Grid, rule: Rule, variant: Size, top: Size, left: Size) -> B
 
       prove cell.wanted.is_for(pair.before.at(row, column), pair.before, rule.names)
       prove cell.written.is_for(pair.after.at(row, column), pair.before, rule.names)
-      found = grid.cells.at(top + row, left + column)
+      place = grid.cells.wrapped(top + row, left + column)
+      found = grid.cells.at(place.row, place.column)
       if not cell.wanted.accepts(found, grid.cells, top, left) { return false }
 
       written = cell.written.symbol(grid.cells, top, left)
       if written != wildcard and written != found {
-        if not grid.can_hold(top + row, left + column, written) { return false }
+        if not grid.can_hold(place.row, place.column, written) { return false }
         changes = true
       }
     }
@@ -151,9 +155,13 @@ pub fn find_matches(rule: Rule, grid: Grid) -> List<Patch> {
 
   var patches = List<Patch>()
   for variant in 0..rule.variants.size {
-    pair = rule.variants[variant].pair
-    for top in 0..grid.cells.height() - pair.before.height() + 1 {
-      for left in 0..grid.cells.width - pair.before.width + 1 {
+    before = rule.variants[variant].pair.before
+    if before.height() > grid.cells.height() or before.width > grid.cells.width { continue }
+
+    // Unless the grid wraps, a corner needs room for the rest of its picture.
+    (below, beside) = if grid.wraps { (0, 0) } else { (before.height() - 1, before.width - 1) }
+    for top in 0..grid.cells.height() - below {
+      for left in 0..grid.cells.width - beside {
         invariant lists_matches_before(patches, rule, grid, variant, top, left)
 
         if matches_at(grid, rule, variant, top, left) { patches.push(Patch { variant, top, left }) }

@@ -45,3 +45,23 @@ test "a change, even to a locked cell, goes by the actual characters" {
   expect corners("G > o", unlocked("o*")) == [(0, 1)]
   expect corners("XY. > YXx", Grid(sketch("aa. ab."), sketch("x.. x.."))) == [(0, 0)]
 }
+
+test "where the grid wraps, a patch may run over an edge, or over two at a corner" {
+  expect corners("aa > bb", unlocked("aaa a.a", wraps: true)) == [(0, 0), (0, 1), (0, 2), (1, 2)]
+  expect corners("a b > x y", unlocked("b . a", wraps: true)) == [(2, 0)]
+  expect corners("ab cd > xx xx", unlocked("d.c ... b.a", wraps: true)) == [(2, 2)]
+  expect corners("a? > b?", unlocked("a.. ... ...", wraps: true), rotates: true).size == 4
+}
+
+test "a row carries on from its own start, and not from the next row's" {
+  expect corners("ab > xy", unlocked("..a b..", wraps: true)) == []
+}
+
+test "names, locks and the need for a change all reach over an edge" {
+  expect corners("GG > xx", unlocked("o.o o.*", wraps: true)) == [(0, 2)]
+  expect corners("a? > ?b", unlocked("b.a ..a", wraps: true)) == [(1, 2)]
+
+  locked_left = Grid(sketch("b.a"), sketch("x.."), wraps: true)
+  expect corners("ab > ba", locked_left) == []
+  expect corners("ab > cb", locked_left) == [(0, 2)]
+}

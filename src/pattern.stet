@@ -62,7 +62,7 @@ pub fn Slot.symbol(self, cells: Picture, top: Int, left: Int) -> Char {
   match self {
     :wildcard => wildcard
     :plain(symbol) => symbol
-    :name(binding) => cells.at(top + binding.source.row, left + binding.source.column)
+    :name(binding) => cells.at_wrapped(top + binding.source.row, left + binding.source.column)
   }
 }
 

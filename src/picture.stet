@@ -45,6 +45,24 @@ pub fn Picture.at(self, row: Int, column: Int) -> Char {
   @rows[row][column]
 }
 
+// Where a row and a column come to, if they carry on from the opposite edge when they run over one.
+pub fn Picture.wrapped(self, row: Int, column: Int) -> Place {
+  Place { row: wrap(row, @height()), column: wrap(column, @width) }
+}
+
+fn wrap(index: Int, size: Size) -> Size {
+  require size > 0
+  claim result == index.floor_mod(size)
+
+  // Most cells are inside the edges, and dividing is slow.
+  if 0 <= index < size { index } else { index.floor_mod(size) }
+}
+
+pub fn Picture.at_wrapped(self, row: Int, column: Int) -> Char {
+  place = @wrapped(row, column)
+  @at(place.row, place.column)
+}
+
 // The first place that has this character, in reading order.
 pub fn Picture.find(self, symbol: Char) -> Place? {
   claim if result is some(place) {

@@ -6,27 +6,46 @@ import ./matching { Patch, filled_in, find_matches, has_match }
 import ./picture { Picture, Place, wildcard }
 import ./rule { Rule }
 
-// What the patch's after picture has over this cell of the grid. Outside it, that's the wildcard.
-spec fn drawn(rule: Rule, patch: Patch, row: Int, column: Int) -> Char {
-  if patch.variant >= rule.variants.size { return wildcard }
+// This cell of the patch's after picture isn't a wildcard, and lies on this cell of the grid.
+pub spec fn lands(
+  rule: Rule,
+  patch: Patch,
+  down: Int,
+  across: Int,
+  cells: Picture,
+  row: Int,
+  column: Int,
+) -> Bool {
+  if patch.variant >= rule.variants.size { return false }
   after = rule.variants[patch.variant].pair.after
-  if not after.has(row - patch.top, column - patch.left) { return wildcard }
-  after.at(row - patch.top, column - patch.left)
+  if not after.has(down, across) { return false }
+  place = cells.wrapped(patch.top + down, patch.left + across)
+  after.at(down, across) != wildcard and place.row == row and place.column == column
 }
 
-pub spec fn writes(rule: Rule, patch: Patch, row: Int, column: Int) -> Bool {
-  drawn(rule, patch, row, column) != wildcard
+pub spec fn writes(rule: Rule, patch: Patch, cells: Picture, row: Int, column: Int) -> Bool {
+  if patch.variant >= rule.variants.size { return false }
+  after = rule.variants[patch.variant].pair.after
+  any down in 0..after.height(), across in 0..after.width {
+    lands(rule, patch, down, across, cells, row, column)
+  }
 }
 
-// What the patch writes to this cell, when the grid was `cells`.
-spec fn written(rule: Rule, patch: Patch, cells: Picture, row: Int, column: Int) -> Char {
-  pair = rule.variants.get(patch.variant)?.pair else return wildcard
-  filled_in(drawn(rule, patch, row, column), pair, rule.names, cells, patch.top, patch.left)
+// The canvas has all that the patch's after picture comes to, when the grid was `cells`.
+spec fn is_drawn(canvas: Picture, rule: Rule, patch: Patch, cells: Picture) -> Bool {
+  if patch.variant >= rule.variants.size { return false }
+  pair = rule.variants[patch.variant].pair
+  every down in 0..pair.after.height(), across in 0..pair.after.width {
+    symbol = pair.after.at(down, across)
+    symbol == wildcard
+      or canvas.at_wrapped(patch.top + down, patch.left + across)
+        == filled_in(symbol, pair, rule.names, cells, patch.top, patch.left)
+  }
 }
 
 spec fn collide(rule: Rule, a: Patch, b: Patch, area: Picture) -> Bool {
   any row in 0..area.height(), column in 0..area.width {
-    writes(rule, a, row, column) and writes(rule, b, row, column)
+    writes(rule, a, area, row, column) and writes(rule, b, area, row, column)
   }
 }
 
@@ -34,7 +53,7 @@ spec fn collide(rule: Rule, a: Patch, b: Patch, area: Picture) -> Bool {
 pub spec fn explains(rule: Rule, patches: [Patch], before: Picture, after: Picture) -> Bool {
   after.is_same_size(before) and every row in 0..after.height(), column in 0..after.width {
     after.at(row, column) == before.at(row, column)
-      or any patch in patches { writes(rule, patch, row, column) }
+      or any patch in patches { writes(rule, patch, before, row, column) }
   }
 }
 
@@ -49,15 +68,12 @@ pub spec fn is_application(rule: Rule, patches: [Patch], before: Grid, after: Gr
       not collide(rule, patches[i], patches[j], before.cells)
     }
     // Each is drawn in full.
-    and every row in 0..after.cells.height(), column in 0..after.cells.width, patch in patches {
-      if writes(rule, patch, row, column) {
-        after.cells.at(row, column) == written(rule, patch, before.cells, row, column)
-      }
-    }
-    // Every other cell is left alone, and so are the locks.
+    and every patch in patches { is_drawn(after.cells, rule, patch, before.cells) }
+    // Every other cell is left alone, and so are the locks and the edges.
     and explains(rule, patches, before.cells, after.cells)
     and after.start == before.start
     and after.locks == before.locks
+    and after.wraps == before.wraps
     and match rule.mode {
       :once => patches.size <= 1
       // It only leaves out a match that collides with one that it made.
@@ -86,13 +102,14 @@ pub proof fn name_keeps_its_character(
   require pair.before.has(place.row, place.column)
 
   spec symbol = pair.before.at(place.row, place.column)
-  spec found = before.cells.at(patch.top + place.row, patch.left + place.column)
+  spec found = before.cells.at_wrapped(patch.top + place.row, patch.left + place.column)
   claim if rule.names.get(symbol) is some(name) {
     name.meaning.allows(found)
       and every row in 0..pair.before.height(), column in 0..pair.before.width {
         (down, across) = (patch.top + row, patch.left + column)
-        (pair.before.at(row, column) != symbol or before.cells.at(down, across) == found)
-          and (pair.after.at(row, column) != symbol or after.cells.at(down, across) == found)
+        (pair.before.at(row, column) != symbol or before.cells.at_wrapped(down, across) == found)
+          and (pair.after.at(row, column) != symbol
+            or after.cells.at_wrapped(down, across) == found)
       }
   }
 
@@ -110,7 +127,9 @@ pub proof fn names_stay_out(rule: Rule, patches: [Patch], before: Grid, after: G
 // Returns the patches that were replaced.
 pub fn apply(rule: Rule, edit grid: Grid, edit rng: random.Rng) -> List<Patch> {
   claim is_application(rule, result, old grid, grid)
-  claim grid.start == old grid.start and grid.locks == old grid.locks
+  claim grid.start == old grid.start
+    and grid.locks == old grid.locks
+    and grid.wraps == old grid.wraps
 
   // A rule that matches changes the grid, and one that doesn't leaves it as it was.
   claim if has_match(rule, old grid) {
@@ -129,29 +148,26 @@ pub fn apply(rule: Rule, edit grid: Grid, edit rng: random.Rng) -> List<Patch> {
   if rule.mode == :once { candidates.truncate(1) }
 
   (chosen, sheet) = fit_together(rule, grid, candidates)
-  proof match_changes_a_cell(rule, chosen[0], grid)
+  proof match_changes_a_cell(rule, chosen[0], grid, sheet)
   grid.cover(sheet)
   chosen
 }
 
-proof fn match_changes_a_cell(rule: Rule, patch: Patch, grid: Grid) {
+proof fn match_changes_a_cell(rule: Rule, patch: Patch, grid: Grid, sheet: Picture) {
   require patch.matches(rule, grid)
+  require sheet.is_same_size(grid.cells) and is_drawn(sheet, rule, patch, grid.cells)
   claim any row in 0..grid.cells.height(), column in 0..grid.cells.width {
-    writes(rule, patch, row, column)
-      and written(rule, patch, grid.cells, row, column) != grid.cells.at(row, column)
+    sheet.at(row, column) != wildcard and sheet.at(row, column) != grid.cells.at(row, column)
   }
 }
 
 // The sheet holds all that these patches write, and nothing else.
 spec fn shows(sheet: Picture, rule: Rule, patches: [Patch], cells: Picture) -> Bool {
-  every row in 0..sheet.height(), column in 0..sheet.width {
-    (sheet.at(row, column) == wildcard or any patch in patches { writes(rule, patch, row, column) })
-      and every patch in patches {
-        if writes(rule, patch, row, column) {
-          sheet.at(row, column) == written(rule, patch, cells, row, column)
-        }
-      }
-  }
+  every patch in patches { is_drawn(sheet, rule, patch, cells) }
+    and every row in 0..sheet.height(), column in 0..sheet.width {
+      (sheet.at(row, column) != wildcard)
+        == any patch in patches { writes(rule, patch, cells, row, column) }
+    }
 }
 
 // Draws each candidate in turn on a clear sheet, unless an earlier one is in its way.
@@ -167,7 +183,7 @@ fn fit_together(rule: Rule, grid: Grid, candidates: [Patch]) -> (List<Patch>, Pi
     invariant is_full_choice(chosen, candidates[..at], rule, grid.cells)
 
     if has_room(sheet, rule, patch) {
-      draw(edit sheet, rule, patch, grid.cells)
+      draw(edit sheet, rule, patch, grid)
       chosen.push(patch)
     }
   }
@@ -185,59 +201,38 @@ spec fn is_full_choice(chosen: [Patch], candidates: [Patch], rule: Rule, area: P
     }
 }
 
-spec fn lies_inside(sheet: Picture, rule: Rule, patch: Patch) -> Bool {
-  if patch.variant >= rule.variants.size { return false }
-  after = rule.variants[patch.variant].pair.after
-  patch.top + after.height() <= sheet.height() and patch.left + after.width <= sheet.width
-}
-
 fn has_room(sheet: Picture, rule: Rule, patch: Patch) -> Bool {
-  proved require lies_inside(sheet, rule, patch)
+  proved require patch.variant < rule.variants.size
   claim result == every row in 0..sheet.height(), column in 0..sheet.width {
-    if writes(rule, patch, row, column) { sheet.at(row, column) == wildcard }
+    if writes(rule, patch, sheet, row, column) { sheet.at(row, column) == wildcard }
   }
 
-  after = rule.variants[patch.variant].pair.after
-  for row in patch.top..patch.top + after.height() {
-    for column in patch.left..patch.left + after.width {
-      symbol = after.at(row - patch.top, column - patch.left)
-      if symbol != wildcard and sheet.at(row, column) != wildcard { return false }
+  for down, symbols in rule.variants[patch.variant].pair.after.rows {
+    for across, symbol in symbols {
+      if symbol != wildcard
+          and sheet.at_wrapped(patch.top + down, patch.left + across) != wildcard {
+        return false
+      }
     }
   }
 
   true
 }
 
-fn draw(edit sheet: Picture, rule: Rule, patch: Patch, cells: Picture) {
-  proved require lies_inside(sheet, rule, patch) and sheet.is_same_size(cells)
-  claim is_drawn_before(sheet, old sheet, rule, patch, cells, sheet.height(), 0)
+fn draw(edit sheet: Picture, rule: Rule, patch: Patch, grid: Grid) {
+  proved require patch.matches(rule, grid) and sheet.is_same_size(grid.cells)
+  claim sheet.is_same_size(grid.cells) and is_drawn(sheet, rule, patch, grid.cells)
+  claim every row in 0..sheet.height(), column in 0..sheet.width {
+    writes(rule, patch, grid.cells, row, column)
+      or sheet.at(row, column) == (old sheet).at(row, column)
+  }
 
-  variant = rule.variants[patch.variant]
-  for row in patch.top..patch.top + variant.pair.after.height() {
-    for column in patch.left..patch.left + variant.pair.after.width {
-      invariant is_drawn_before(sheet, old sheet, rule, patch, cells, row, column)
-
-      slot = variant.pattern.rows[row - patch.top][column - patch.left].written
-      if slot is not :wildcard {
-        sheet.put(row, column, slot.symbol(cells, patch.top, patch.left))
+  for down, cells in rule.variants[patch.variant].pattern.rows {
+    for across, cell in cells {
+      if cell.written is not :wildcard {
+        place = grid.cells.wrapped(patch.top + down, patch.left + across)
+        sheet.put(place.row, place.column, cell.written.symbol(grid.cells, patch.top, patch.left))
       }
     }
-  }
-}
-
-// The sheet is the original, with the part of the patch that comes before this cell drawn on it.
-spec fn is_drawn_before(
-  sheet: Picture,
-  original: Picture,
-  rule: Rule,
-  patch: Patch,
-  cells: Picture,
-  next_row: Int,
-  next_column: Int,
-) -> Bool {
-  sheet.is_same_size(original) and every row in 0..sheet.height(), column in 0..sheet.width {
-    is_drawn = (row, column) < (next_row, next_column) and writes(rule, patch, row, column)
-    sheet.at(row, column)
-      == if is_drawn { written(rule, patch, cells, row, column) } else { original.at(row, column) }
   }
 }

@@ -2,10 +2,10 @@ import ./rule { Symmetry }
 import ./sketches { sketch, sketch_rule, unlocked }
 
 // How often each grid results from applying the rule, over 1,200 seeds.
-fn outcomes(rule: Rule, start: Str) -> Map<Text, Int> {
+fn outcomes(rule: Rule, start: Str, wraps: Bool = false) -> Map<Text, Int> {
   var counts = Map<Text, Int>()
   for seed in 0..1200 {
-    var grid = unlocked(start), rng = random.new(seed)
+    var grid = unlocked(start, wraps), rng = random.new(seed)
     _ = apply(rule, edit grid, edit rng)
     counts.increment(grid.cells.lines().join(" "))
   }
@@ -13,8 +13,8 @@ fn outcomes(rule: Rule, start: Str) -> Map<Text, Int> {
   counts
 }
 
-fn everywhere(pairs: Str, start: Str) -> List<Text> {
-  outcomes(sketch_rule(:everywhere, pairs), start).keys().sorted()
+fn everywhere(pairs: Str, start: Str, wraps: Bool = false) -> List<Text> {
+  outcomes(sketch_rule(:everywhere, pairs), start, wraps).keys().sorted()
 }
 
 test "replacements made together don't see each other's work" {
@@ -78,4 +78,26 @@ test "each of many matches has the same chance, wherever it is and however it fa
   counts = outcomes(sketch_rule(:once, ".. > xx", Symmetry { rotates: true }), "... ... ...")
   expect counts.size == 12
   expect counts.values().all(count => 70 <= count <= 130)
+}
+
+test "a patch that runs over an edge is drawn on both sides" {
+  expect everywhere("GT > TG", "~#*", wraps: true) == ["*#~"]
+  expect everywhere("X? > ?X", "abcd", wraps: true) == ["dabc"]
+}
+
+test "two grains never fall into the same cell from either side of an edge" {
+  expect everywhere("o. > .o, .o > o.", ".o#o", wraps: true) == ["o.#o", "oo#."]
+}
+
+test "a match that runs over an edge has the same chance as any other" {
+  rule = sketch_rule(:once, ".. > xx", Symmetry { rotates: true })
+  counts = outcomes(rule, "... ... ...", wraps: true)
+  expect counts.size == 18
+  expect counts.values().all(count => 43 <= count <= 91)
+}
+
+test "a match that runs over an edge wins its share of collisions" {
+  counts = outcomes(sketch_rule(:everywhere, ".. > ab"), "...", wraps: true)
+  expect counts.keys().sorted() == [".ab", "ab.", "b.a"]
+  expect counts.values().all(count => 350 <= count <= 450)
 }

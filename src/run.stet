@@ -37,9 +37,12 @@ pub type Run {
   claim @frame >= 0 and (@change is none) == (@frame == 0)
   claim if @change is some(change) { change.explains(@grid.cells) }
   claim are_nested(@visits, @frame, @grid)
-  // Nothing changes the seed, the locks or what the locked cells hold.
+  // Nothing changes the seed, the edges, the locks or what the locked cells hold.
   claim every method {
-    @seed == old @seed and @grid.start == old @grid.start and @grid.locks == old @grid.locks
+    @seed == old @seed
+      and @grid.start == old @grid.start
+      and @grid.locks == old @grid.locks
+      and @grid.wraps == old @grid.wraps
   }
 
 pub spec fn Run.follows(self, earlier: Run) -> Bool {
@@ -168,7 +171,9 @@ spec fn Visit.may_end(self, frame: Int, grid: Grid) -> Bool {
 
 fn try_rule(rule: Frozen<Rule>, edit grid: Grid, edit rng: random.Rng) -> Change? {
   claim (result is none) == not matching.has_match(rule.value, old grid)
-  claim grid.start == old grid.start and grid.locks == old grid.locks
+  claim grid.start == old grid.start
+    and grid.locks == old grid.locks
+    and grid.wraps == old grid.wraps
   claim if result is some(change) {
     change.rule == rule and change.turns(old grid, grid) and change.explains(grid.cells)
   } else {

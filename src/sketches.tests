@@ -38,7 +38,7 @@ pub fn sketch_rule(mode: Mode, pairs: Str, symmetry: Symmetry = Symmetry {}) -> 
   Rule("sketch", mode, symmetry, drawings, sketch_names())
 }
 
-pub fn unlocked(rows: Str) -> Grid {
+pub fn unlocked(rows: Str, wraps: Bool = false) -> Grid {
   start = sketch(rows)
-  Grid(start, Picture.filled(start.height(), start.width, grid.free))
+  Grid(start, Picture.filled(start.height(), start.width, grid.free), wraps)
 }
