@@ -357,6 +357,160 @@ test "a name in the grid or in a list is a mistake at its let" with scenarios {
   })
 }
 
+test "with wrap, what leaves one side comes back on the other" with scenarios {
+  source = """
+    grid
+      ..o
+    wrap
+    repeat 2
+      rule walk: once
+        o. -> .o
+    """
+  printed = """
+    Frame 0: the start, with seed 1
+    ..o
+
+    Frame 1: walk
+    o..   A.A
+    A = walk (line 6), 1 patch
+
+    Frame 2: walk
+    .o.   AA.
+    A = walk (line 6), 1 patch
+
+    Finished at frame 2.
+
+    """
+  with_tool(() => expect_prints("run a.txt", source, printed))
+}
+
+test "wrap holds for the rules above it, in every way that they face" with scenarios {
+  source = """
+    grid
+      o#.#.
+      #####
+      #o.##
+      #####
+      ##o##
+    rule grow: everywhere, rotate
+      o. -> ?o
+    wrap ; for the lines above too
+    """
+  printed = """
+    Frame 0: the start, with seed 1
+    o#.#.
+    #####
+    #o.##
+    #####
+    ##o##
+
+    Frame 1: grow
+    o#o#o   c.B.C
+    #####   .....
+    #oo##   .aA..
+    #####   .....
+    ##o##   ..b..
+    A = grow (line 8), 1 patch
+    B = grow (line 8, turned right), 1 patch
+    C = grow (line 8, turned halfway), 1 patch
+
+    Finished at frame 1.
+
+    """
+  with_tool(() => expect_prints("run a.txt", source, printed))
+}
+
+test "names spin round the four corners" with scenarios {
+  source = """
+    wrap
+    grid
+      4..3
+      ....
+      2..1
+    let A B C D = 1 2 3 4
+    rule spin: once
+      AB -> CA
+      CD    DB
+    """
+  printed = """
+    Frame 0: the start, with seed 1
+    4..3
+    ....
+    2..1
+
+    Frame 1: spin
+    2..4   A..A
+    ....   ....
+    1..3   A..A
+    A = spin (line 8), 1 patch
+
+    Finished at frame 1.
+
+    """
+  with_tool(() => expect_prints("run a.txt", source, printed))
+}
+
+test "a wildcard's cell may lie over an edge" with scenarios {
+  source = """
+    grid
+      o........
+    wrap
+    repeat 3
+      rule one neighbor: everywhere, mirror
+        o?. -> ?o?
+
+        o?o -> ?.?
+
+        .?. -> ?.?
+    """
+  with_tool(() => expect_prints("run a.txt --last", source, ".o.o..o.o\n"))
+}
+
+test "a patch drifts from one corner to the opposite one" with scenarios {
+  source = """
+    grid
+      ....
+      .o..
+      ....
+      ...o
+    wrap
+    rule drift: everywhere
+      o? -> .?
+      ?.    ?o
+    """
+  with_tool(() => expect_prints("run a.txt --last", source, "o...\n....\n..o.\n....\n"))
+}
+
+test "a picture's row can spell wrap" with scenarios {
+  source = """
+    grid
+      wrap
+      apwr
+    rule spell: everywhere
+      wrap -> warp
+    """
+  with_tool(() => expect_prints("run a.txt --last", source, "warp\napwr\n"))
+}
+
+test "a wrap with more words, or a second one, is a mistake at its line" with scenarios {
+  with_tool(() => {
+    expect_refused(
+      "grid\n  ..o\nwrap sideways\nrule walk: once\n  o. -> .o\n",
+      3,
+      "'wrap' goes on a line of its own. Take out the words after it",
+    )
+    expect_refused(
+      "wrap\ngrid\n  ..o\nrule walk: once\n  o. -> .o\nwrap\n",
+      6,
+      "one 'wrap' holds for the whole program, and this is the second. Take it out",
+    )
+  })
+}
+
+test "rules prints nothing new for wrap" with scenarios {
+  with_tool(() => expect_prints("rules a.txt", "{drop}\nwrap", run_command("rules drop").stdout))
+}
+
 test "a reader that goes away ends the tool with 141" with scenarios {
   with_tool(() => {
     process = start_command("run drop")

@@ -27,6 +27,13 @@ pub fn parse(source: Str) -> Program {
     }
   }
 
+  // The grid wraps just when one of the lines outside any group says `wrap`, wherever it is.
+  claim if succeeds {
+    any outline.read_blocks(_) returned blocks {
+      result.grid.wraps == blocks.any(block => keyword(block) == "wrap")
+    }
+  }
+
   // No name is in the starting grid, and every rule knows all of the names.
   claim if succeeds {
     result.names.are_absent_from(result.grid.cells)
@@ -34,7 +41,7 @@ pub fn parse(source: Str) -> Program {
   }
 
   var start: Picture? = none, lock_blocks = List<Block>(), steps = List<Step>()
-  var colors = List<Coloring>()
+  var colors = List<Coloring>(), wraps = false
   blocks = outline.read_blocks(source) catch Stray(stray) {
     // Drawing a before picture's top row as spaces indents it, and then the next row looks stray.
     for row in trailing_rule_rows(stray.above) { expect_both_pictures(row) }
@@ -51,6 +58,13 @@ pub fn parse(source: Str) -> Program {
     match keyword(block) {
       "grid" if start is none => start = parse_grid(block, names)
       "grid" => fail block.mistake("a program has only one grid, and this is the second")
+      "wrap" if wraps => fail block.mistake(
+        "one 'wrap' holds for the whole program, and this is the second. Take it out"
+      )
+      "wrap" => {
+        expect_wrap_alone(block)
+        wraps = true
+      }
       "let" => {}
       "lock" => lock_blocks.push(block)
       "color" => colors += parse_color(block, names)
@@ -63,7 +77,7 @@ pub fn parse(source: Str) -> Program {
     message: "there's no grid. Write 'grid', and draw one under it, indented",
   }
 
-  Program { grid: Grid(cells, parse_locks(lock_blocks, names, cells)), names, steps, colors }
+  Program { grid: Grid(cells, parse_locks(lock_blocks, names, cells), wraps), names, steps, colors }
 }
 
 // The rows of the rule that these blocks end with, if they end with one.
@@ -78,6 +92,18 @@ fn after_keyword(block: Block) -> Str? { block.text.cut(' ').1 }
 fn expect_keyword_alone(block: Block) {
   if after_keyword(block) is not none {
     fail block.mistake("'{keyword(block)}' goes on a line of its own")
+  }
+}
+
+fn expect_wrap_alone(block: Block) {
+  if after_keyword(block) is not none {
+    fail block.mistake("'wrap' goes on a line of its own. Take out the words after it")
+  }
+
+  if not block.children.is_empty() {
+    fail block.mistake(
+      "'wrap' has nothing under it. It holds for the whole program, so don't indent the lines after it"
+    )
   }
 }
 
@@ -305,10 +331,10 @@ fn parse_step(block: Block, names: Names) -> Step {
     "repeat" => parse_group(block, :repeat(parse_rounds(block)), names)
     "first" => parse_group(block, :first, names)
     "random" => parse_group(block, :random, names)
-    "grid" | "let" | "lock" | "color" =>
+    "grid" | "wrap" | "let" | "lock" | "color" =>
       fail block.mistake("'{keyword(block)}' can't be inside a group. Move it to the left edge")
     word => fail block.mistake(
-      "I don't know '{word}'. Begin with grid, let, lock, color, rule, repeat, first or random, or indent the line if it's part of a picture"
+      "I don't know '{word}'. Begin with grid, wrap, let, lock, color, rule, repeat, first or random, or indent the line if it's part of a picture"
     )
   }
 }
@@ -458,6 +484,9 @@ fn parse_pair_row(line: Block) -> PairRow {
   match line.text.words().list() {
     [before, after] => PairRow { before, after, has_arrow: false }
     [before, middle, after] if middle == arrow => PairRow { before, after, has_arrow: true }
+    ["wrap"] => fail line.mistake(
+      "'wrap' can't be inside a rule. Move it to the left edge. If it's a picture's row, draw the other picture beside it"
+    )
     ["let", _, _, ..] if line.text.contains(" = ") =>
       fail line.mistake("'let' can't be inside a rule. Move it to the left edge")
     else => fail line.mistake(

@@ -234,6 +234,27 @@ test "a mistake in a let is reported ahead of others" {
   expect_mistake("grid| o|rule r: sometimes|let G", 4, "names and then '='")
 }
 
+test "wrap holds for the whole program, wherever it is" {
+  var parts: List<Text> = ["grid\n a", "repeat\n rule r: once\n  a -> b", "lock a"]
+  expect not parse(parts.join("\n")).grid.wraps
+  parts.insert(each(0..4), each("wrap", "wrap ; round", "wrap;round"))
+  expect parse(parts.join("\n")).grid.wraps
+}
+
+test "mistakes in a wrap" {
+  expect_mistake("grid| a|wrap {each("sideways", "wrap", "-> warp")}", 3, "Take out the words")
+  expect_mistake("grid| a|wrap| {each("wrap", "rule r: once|  a -> b")}", 3, "don't indent")
+  expect_mistake("grid| a|{each("repeat", "first", "random")}| wrap", 4, "Move it to the left edge")
+  expect_mistake("grid| a|repeat| rule r: once|  a -> b|  wrap", 6, "Move it to the left edge")
+  expect_mistake("wrap|grid| a|wrap|wrap", 4, "this is the second")
+}
+
+test "a picture's row that spells wrap joins no edges" {
+  program = parse("grid\n wrap\nrule wrap: once\n wrap -> warp\n wrap    wrap")
+  expect program.rules()[0].variants[0].pair == sketch_pair("wrap wrap > warp wrap")
+  expect program.grid.cells == sketch("wrap") and not program.grid.wraps
+}
+
 test "mistakes in a color" {
   expect_mistake(each("color", "color red", "color red a| b"), 1, "on one line")
   expect_mistake("color rojo a", 1, "Choose from red, green")
@@ -333,6 +354,7 @@ const line_kinds: List<(Text, Bool)> = [
   ("\t..x \u{c}", true),
   ("\t...", true),
   ("color red ñ", false),
+  ("wrap", false),
   ("let G H = not o ñ", false),
   ("rule wink: once", false),
   ("  ñ. -> ñ-", true),
@@ -387,8 +409,10 @@ const sample_with_names = """
   let X = any
   """
 
+const sample_with_wrap = "grid\n ..o\nwrap\nrule walk: once\n o. -> .o"
+
 test "a damaged program is read, or is refused at one of its lines" (damage: List<(u16, Char?)>) {
-  var symbols = each(sample, sample_with_names).char_list()
+  var symbols = each(sample, sample_with_names, sample_with_wrap).char_list()
   for (position, replacement) in damage.first_items(4) {
     at = Int(position) % symbols.size
     if replacement is some(symbol) { symbols[at] = symbol } else { _ = symbols.remove(at) }

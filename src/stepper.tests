@@ -44,6 +44,13 @@ test "a pair is shown with its names, and not what they matched" {
   expect player.press(right).contains(".*   AA\nA = slide (line 5), 1 patch\nA: G. -> .G\n")
 }
 
+test "a patch that runs over an edge is shown on both sides, forward and backward" {
+  var player = Player("wrap\n{walk}")
+  shown = "Frame 4: walk\no...   A..A\nA = walk (line 6), 1 patch\nA: o. -> .o\n"
+  expect player.press(right.repeat(4)).starts_with(shown)
+  expect player.press(right + left).starts_with(shown)
+}
+
 test "a character has the last color that it was given" {
   var player = Player("color red o .\ncolor yellow o\n{walk}")
   expect player.screen().runs()[1].map(run => (run.text, run.style.color))
