@@ -1,7 +1,7 @@
 // Finds the places where a rule could be applied.
 import ./grid { Grid }
 import ./names { Names }
-import ./picture { Picture, wildcard }
+import ./picture { Picture, Place, wildcard }
 import ./rule { Pair, Rule }
 
 // One of a rule's variants, with its top left corner on this cell of the grid.
@@ -31,20 +31,34 @@ spec fn lies_on(grid: Grid, drawn: Picture, top: Int, left: Int) -> Bool {
       or (top + drawn.height() <= grid.cells.height() and left + drawn.width <= grid.cells.width))
 }
 
-// The pair lies on the grid, sees its before picture there, changes no locked cell, and changes
-// something. Without that last part, a group that repeats could go on forever doing nothing.
+// The pair lies on the grid, can be drawn in full, sees its before picture there, changes no locked
+// cell, and changes something. Without that last part, a group that repeats could go on forever
+// doing nothing.
 pub spec fn is_match(grid: Grid, pair: Pair, names: Names, top: Int, left: Int) -> Bool {
   height = pair.before.height()
   width = pair.before.width
   lies_on(grid, pair.before, top, left)
-    and height <= grid.cells.height()
-    and width <= grid.cells.width
+    and writes_agree(grid.cells, pair, names, top, left)
     and every row in 0..height, column in 0..width {
       fits(grid, pair, names, top, left, row, column)
     }
     and any row in 0..height, column in 0..width {
       changes_cell(grid, pair, names, top, left, row, column)
     }
+}
+
+// Wherever two cells of the pair write to one cell of the grid, they write the same character.
+spec fn writes_agree(cells: Picture, pair: Pair, names: Names, top: Int, left: Int) -> Bool {
+  (height, width) = (pair.after.height(), pair.after.width)
+  every row in 0..height, column in 0..width, down in 0..height, across in 0..width {
+    (one, other) = (pair.after.at(row, column), pair.after.at(down, across))
+    if one != wildcard
+        and other != wildcard
+        and cells.wrapped(top + row, left + column) == cells.wrapped(top + down, left + across) {
+      filled_in(one, pair, names, cells, top, left)
+        == filled_in(other, pair, names, cells, top, left)
+    }
+  }
 }
 
 // This cell of the pair sees what it wants, and any lock allows what it writes.
@@ -141,7 +155,32 @@ fn matches_at(grid: Grid, rule: Rule, variant: Size, top: Size, left: Size) -> B
     }
   }
 
-  changes
+  changes and can_draw_in_full(grid.cells, rule, variant, top, left)
+}
+
+// A pair that's larger than the grid comes round onto its own cells, and may want two different
+// characters in one of them.
+fn can_draw_in_full(cells: Picture, rule: Rule, variant: Size, top: Size, left: Size) -> Bool {
+  require variant < rule.variants.size
+  proved require cells.has(top, left)
+  claim result == writes_agree(cells, rule.variants[variant].pair, rule.names, top, left)
+
+  after = rule.variants[variant].pair.after
+  if after.height() <= cells.height() and after.width <= cells.width { return true }
+
+  var drawn = Map<Place, Char>()
+  for row, line in rule.variants[variant].pattern.rows {
+    for column, cell in line {
+      if cell.written is :wildcard { continue }
+
+      written = cell.written.symbol(cells, top, left)
+      if drawn.get_or_insert(cells.wrapped(top + row, left + column), written) != written {
+        return false
+      }
+    }
+  }
+
+  true
 }
 
 pub fn find_matches(rule: Rule, grid: Grid) -> List<Patch> {
@@ -156,7 +195,6 @@ pub fn find_matches(rule: Rule, grid: Grid) -> List<Patch> {
   var patches = List<Patch>()
   for variant in 0..rule.variants.size {
     before = rule.variants[variant].pair.before
-    if before.height() > grid.cells.height() or before.width > grid.cells.width { continue }
 
     // Unless the grid wraps, a corner needs room for the rest of its picture.
     (below, beside) = if grid.wraps { (0, 0) } else { (before.height() - 1, before.width - 1) }

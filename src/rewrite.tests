@@ -1,4 +1,4 @@
-import ./rule { Symmetry }
+import ./rule { Mode, Symmetry }
 import ./sketches { sketch, sketch_rule, unlocked }
 
 // How often each grid results from applying the rule, over 1,200 seeds.
@@ -100,4 +100,14 @@ test "a match that runs over an edge wins its share of collisions" {
   counts = outcomes(sketch_rule(:everywhere, ".. > ab"), "...", wraps: true)
   expect counts.keys().sorted() == [".ab", "ab.", "b.a"]
   expect counts.values().all(count => 350 <= count <= 450)
+}
+
+test "a patch that comes round onto its own cells is drawn in full" {
+  expect everywhere(each("aba > xyx", "aba > xy?", "aba > ?yx"), "ab", wraps: true) == ["xy"]
+}
+
+test "a patch that can't be drawn in full takes no chance from one that can" {
+  counts =
+    outcomes(sketch_rule(each(Mode.once, Mode.everywhere), "aba > xyz, a > c"), "ab", wraps: true)
+  expect counts.keys() == ["cb"]
 }
