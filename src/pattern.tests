@@ -1,10 +1,12 @@
-// A slow model of names. It tries every choice of characters for them, and every renaming.
+// A slow model of names and joined edges. It tries every choice of characters for the names, and
+// every renaming.
 import random
 import ./matching { Patch, find_matches }
 import ./parse { parse }
 import ./printout
 import ./rewrite
 import ./rule { Pair, Symmetry }
+import ./sketches { sketch }
 
 // Ways to finish a `let` line. Those with the same sense have the same meaning.
 table Listing   | text: Str | sense: Int | allowed: Str {
@@ -100,29 +102,55 @@ fn spelled_out(pair: Pair, listings: [Listing; 3]) -> List<Pair> {
   pairs
 }
 
-// What a plain pair writes at this corner, or none if it doesn't match. The first column is locked.
-fn writes_of(pair: Pair, cells: Picture, top: Int, left: Int) -> List<(Int, Int, Char)>? {
+data Board { cells: Picture, locks: Picture, wraps: Bool }
+
+// Takes steps along a row or a column. Where the grid wraps, the first cell comes after the last.
+fn walk(from: Int, steps: Int, size: Int, wraps: Bool) -> Int? {
+  var at = from
+  for _ in 0..steps {
+    if at == size - 1 and not wraps { return none }
+    at = if at == size - 1 { 0 } else { at + 1 }
+  }
+
+  at
+}
+
+// What a plain pair writes at this corner, or none if it doesn't match.
+fn writes_of(pair: Pair, board: Board, top: Int, left: Int) -> List<(Int, Int, Char)>? {
+  cells = board.cells
   var writes = List<(Int, Int, Char)>()
-  for row in top..top + pair.before.height() {
-    for column in left..left + pair.before.width {
-      if not cells.has(row, column) { return none }
-      wanted = pair.before.at(row - top, column - left)
+  for down in 0..pair.before.height() {
+    for across in 0..pair.before.width {
+      row = try walk(top, down, cells.height(), board.wraps)
+      column = try walk(left, across, cells.width, board.wraps)
+      wanted = pair.before.at(down, across)
       if wanted != '?' and wanted != cells.at(row, column) { return none }
 
-      written = pair.after.at(row - top, column - left)
-      if written != '?' { writes.push((row, column, written)) }
+      written = pair.after.at(down, across)
+      if written != '?' { writes.push_unique((row, column, written)) }
     }
   }
 
+  // It can't be drawn in full if it has two characters for one cell.
+  if Set.of(writes.map(write => (write.0, write.1))).size < writes.size { return none }
+
   changes = writes.filter(((row, column, symbol)) => cells.at(row, column) != symbol)
-  if changes.is_empty() or changes.any(change => change.1 == 0) { none } else { writes }
+  if changes.is_empty() or changes.any(((row, column, _)) => board.locks.at(row, column) == 'x') {
+    none
+  } else {
+    writes
+  }
 }
 
-fn source_of(start: Picture, pairs: [Pair], symmetry: Symmetry, listings: [Listing; 3]) -> Text {
-  var lines: List<Text> = ["grid"] + start.lines().map(row => " {row}")
-  lines += ["lock", " x...", " x...", " x...", "rule r: everywhere"]
-  if symmetry.rotates { lines[8].add(", rotate") }
-  if symmetry.mirrors { lines[8].add(", mirror") }
+fn source_of(board: Board, pairs: [Pair], symmetry: Symmetry, listings: [Listing; 3]) -> Text {
+  var heading = "rule r: everywhere"
+  if symmetry.rotates { heading.add(", rotate") }
+  if symmetry.mirrors { heading.add(", mirror") }
+
+  var lines: List<Text> = ["grid"] + board.cells.lines().map(row => " {row}")
+  lines += ["lock"] + board.locks.lines().map(row => " {row}")
+  if board.wraps { lines.push("wrap") }
+  lines.push(heading)
   for pair in pairs {
     lines += printout.pair_lines(pair).map(row => " {row}") + [""]
   }
@@ -131,17 +159,14 @@ fn source_of(start: Picture, pairs: [Pair], symmetry: Symmetry, listings: [Listi
   lines.join("\n")
 }
 
-test "names do what the plain pairs that they stand for would do, with one chance each" (
-  listings: [Listing; 3],
-  first: PairPlan,
-  second: PairPlan?,
+fn expect_model_agrees(
+  board: Board,
+  drawn: [Pair],
   symmetry: Symmetry,
-  seed: Int,
+  listings: [Listing; 3],
+  edit rng: random.Rng,
 ) {
-  var rng = random.new(seed)
-  start = Picture.filled_by(3, 4, (_, _) => Char(grid_symbols[rng.below(3)]))
-  drawn = [first, second else first].map(plan => plan.pair())
-  program = parse(source_of(start, drawn, symmetry, listings))
+  program = parse(source_of(board, drawn, symmetry, listings))
   rule = program.rules()[0].value
   pairs = different_pairs(drawn, symmetry, listings)
   expect rule.variants.map(variant => variant.pair) == pairs
@@ -149,9 +174,9 @@ test "names do what the plain pairs that they stand for would do, with one chanc
   var matches = Map<Patch, List<(Int, Int, Char)>>()
   for variant, pair in pairs {
     plain_pairs = spelled_out(pair, listings)
-    for top in 0..3 {
-      for left in 0..4 {
-        if plain_pairs.filter_map(plain => writes_of(plain, start, top, left)).first()
+    for top in 0..board.cells.height() {
+      for left in 0..board.cells.width {
+        if plain_pairs.filter_map(plain => writes_of(plain, board, top, left)).first()
             is some(writes) {
           matches[Patch { variant, top, left }] = writes
         }
@@ -161,7 +186,7 @@ test "names do what the plain pairs that they stand for would do, with one chanc
 
   expect find_matches(rule, program.grid) == matches.keys()
 
-  var grid = program.grid, expected = start, written = Set<(Int, Int)>()
+  var grid = program.grid, expected = board.cells, written = Set<(Int, Int)>()
   for patch in rewrite.apply(rule, edit grid, edit rng) {
     for (row, column, symbol) in matches.get(patch) else panic("only matches are made") {
       expect not written.has((row, column))
@@ -172,4 +197,39 @@ test "names do what the plain pairs that they stand for would do, with one chanc
 
   expect grid.cells == expected
   expect matches.all((_, writes) => writes.any(((row, column, _)) => written.has((row, column))))
+}
+
+test "names do what the plain pairs that they stand for would do, with one chance each" (
+  listings: [Listing; 3],
+  first: PairPlan,
+  second: PairPlan?,
+  symmetry: Symmetry,
+  seed: Int,
+) {
+  var rng = random.new(seed)
+  cells = Picture.filled_by(3, 4, (_, _) => Char(grid_symbols[rng.below(3)]))
+  board = Board { cells, locks: sketch("x... x... x..."), wraps: false }
+  drawn = [first, second else first].map(plan => plan.pair())
+  expect_model_agrees(board, drawn, symmetry, listings, edit rng)
+}
+
+// It's often smaller than a pair.
+fn wrapping_board(edit rng: random.Rng) -> Board {
+  (height, width) = (1 + rng.below(4), 1 + rng.below(4))
+  cells = Picture.filled_by(height, width, (_, _) => Char(grid_symbols[rng.below(3)]))
+  locks = Picture.filled_by(height, width, (_, _) => if rng.below(5) == 0 { 'x' } else { '.' })
+  Board { cells, locks, wraps: true }
+}
+
+test "with wrap, a rule does what walking round the edges would do" (
+  listings: [Listing; 3],
+  plans: [PairPlan; 2],
+  symmetry: Symmetry,
+  seed: Int,
+) {
+  var rng = random.new(seed)
+  for _ in 0..4 {
+    board = wrapping_board(edit rng)
+    expect_model_agrees(board, plans.map(plan => plan.pair()), symmetry, listings, edit rng)
+  }
 }
