@@ -73,8 +73,8 @@ own chance, though they all do the same thing.
 "everywhere" finds its matches before it changes anything. If two want to write
 to the same cell, luck decides, and the loser isn't made at all.
 
-A patch has to fit inside the grid, and it only matches if it would change
-something.
+A patch has to fit inside the grid, unless you join its edges (see below). It
+only matches if it would change something.
 
 A rule can have several pairs of pictures, with a blank line between them. They
 all work together, so this one swaps a and b:
@@ -163,6 +163,36 @@ Locks and colors can use names too:
     color yellow G   ; colors all three, unless a later line says otherwise
 
 
+JOINING THE EDGES
+
+A line that says just "wrap" joins the grid's edges. Its first column comes
+after its last, and its top row comes under its bottom row. So what leaves one
+side comes back on the other:
+
+    grid
+      ..o
+
+    wrap
+
+    rule walk: once
+      o. -> .o
+
+The o walks off the right side, and comes in on the left:
+
+    Frame 1: walk
+    o..   A.A
+    A = walk (line 7), 1 patch
+
+That's one patch, with its letters on both sides. A patch can run over any edge,
+or over two at a corner, whichever way it faces. So can its ? cells and names.
+
+Write "wrap" once, at the left edge, outside any group, with nothing indented
+under it. It holds for the whole program, even the lines above it.
+
+A picture that's wider or taller than the grid comes round to the same cells
+again. It doesn't match if it would write two different characters to one cell.
+
+
 GROUPS
 
 A program runs from top to bottom, and tries each rule one time. For anything
@@ -207,3 +237,4 @@ THINGS TO TRY
 3. Give the rain a rule that lets it run off the # sideways.
 4. Draw a forest of ^ with one fire *, and make the fire spread and burn out.
 5. Add a fifth kind of sand to the layers. Then make one kind float.
+6. Add "wrap" to the rain. Does it ever stop?

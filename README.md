@@ -1,6 +1,6 @@
 # Little Pictures That Rewrite
 
-`pictures` runs a small language of before-and-after pictures, which grow mazes, move sand and solve puzzles on a grid. Rules can rotate, apply once or everywhere, and sit in nested groups. With `let`, one name can stand for several characters. Each frame marks which rule changed each patch.
+`pictures` runs a small language of before-and-after pictures, which grow mazes, move sand and solve puzzles on a grid. Rules can rotate, apply once or everywhere, and sit in nested groups. With `let`, one name can stand for several characters, and with `wrap`, the grid's edges join. Each frame marks which rule changed each patch.
 
     grid
       o.o.o

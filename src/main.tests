@@ -693,3 +693,12 @@ test "the guide's program with names prints the grid that the guide shows" with 
       == between(printed, "like this:\n\n", "\n\n") + "\n"
   })
 }
+
+test "the guide's program with wrap prints the frame that the guide shows" with scenarios {
+  with_tool(() => {
+    printed = run_command("guide").stdout.replace("\n    ", "\n")
+    write_file("round.txt", between(printed, "back on the other:\n\n", "The o walks"))
+    expect run_command("run round.txt").stdout
+      .contains(between(printed, "comes in on the left:", "That's one patch"))
+  })
+}
