@@ -51,7 +51,7 @@ pub fn Picture.wrapped(self, row: Int, column: Int) -> Place {
 }
 
 fn wrap(index: Int, size: Size) -> Size {
-  require size > 0
+  proved require size > 0
   claim result == index.floor_mod(size)
 
   // Most cells are inside the edges, and dividing is slow.
@@ -59,8 +59,11 @@ fn wrap(index: Int, size: Size) -> Size {
 }
 
 pub fn Picture.at_wrapped(self, row: Int, column: Int) -> Char {
-  place = @wrapped(row, column)
-  @at(place.row, place.column)
+  claim result == @at(@wrapped(row, column).row, @wrapped(row, column).column)
+
+  // Wrapping by each list's own size spares a search the tests that its indexes are in range.
+  symbols = @rows[wrap(row, @rows.size)]
+  symbols[wrap(column, symbols.size)]
 }
 
 // The first place that has this character, in reading order.
