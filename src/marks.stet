@@ -93,11 +93,9 @@ fn mark_patch(edit map: Picture, patch: Patch, change: Change, cells: Picture) {
     for across in 0..pair.after.width {
       invariant map.is_same_size(cells)
         and every row in 0..cells.height(), column in 0..cells.width {
-          is_done = any y in 0..pair.after.height(), x in 0..pair.after.width {
-            (y, x) < (down, across)
-              and rewrite.lands(change.rule.value, patch, y, x, change.previous, row, column)
-          }
-
+          is_done = rewrite.writes_before(
+            change.rule.value, patch, down, across, change.previous, row, column,
+          )
           is_marked(
             map.at(row, column),
             (old map).at(row, column),

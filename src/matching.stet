@@ -165,12 +165,31 @@ fn can_draw_in_full(cells: Picture, rule: Rule, variant: Size, top: Size, left: 
   proved require cells.has(top, left)
   claim result == writes_agree(cells, rule.variants[variant].pair, rule.names, top, left)
 
+  spec pair = rule.variants[variant].pair
+  proof unfold rule.variants[variant].is_ready(rule.names)
+
   after = rule.variants[variant].pair.after
   if after.height() <= cells.height() and after.width <= cells.width { return true }
 
   var drawn = Map<Place, Char>()
   for row, line in rule.variants[variant].pattern.rows {
     for column, cell in line {
+      invariant every down in 0..after.height(), across in 0..after.width {
+        if (down, across) < (row, column) and after.at(down, across) != wildcard {
+          drawn.get(cells.wrapped(top + down, left + across))
+            == filled_in(after.at(down, across), pair, rule.names, cells, top, left)
+        }
+      }
+
+      invariant every place, _ in drawn {
+        any down in 0..after.height(), across in 0..after.width {
+          (down, across) < (row, column)
+            and after.at(down, across) != wildcard
+            and place == cells.wrapped(top + down, left + across)
+        }
+      }
+
+      prove cell.written.is_for(after.at(row, column), pair.before, rule.names)
       if cell.written is :wildcard { continue }
 
       written = cell.written.symbol(cells, top, left)

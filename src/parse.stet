@@ -54,6 +54,7 @@ pub fn parse(source: Str) -> Program {
   names = lets.parse_lets(blocks.filter(block => keyword(block) == "let"))
   for at, block in blocks {
     invariant lock_blocks == blocks[..at].filter(each => keyword(each) == "lock")
+    invariant wraps == blocks[..at].any(each => keyword(each) == "wrap")
 
     match keyword(block) {
       "grid" if start is none => start = parse_grid(block, names)

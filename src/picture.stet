@@ -47,19 +47,34 @@ pub fn Picture.at(self, row: Int, column: Int) -> Char {
 
 // Where a row and a column come to, if they carry on from the opposite edge when they run over one.
 pub fn Picture.wrapped(self, row: Int, column: Int) -> Place {
+  claim result.row == modulo(row, @height()) and result.column == modulo(column, @width)
+
   Place { row: wrap(row, @height()), column: wrap(column, @width) }
+}
+
+// Most proofs need only these two facts about a remainder, and dividing would slow their search.
+pub spec fn modulo(index: Int, size: Int) -> Int {
+  opaque
+
+  require size > 0
+  claim 0 <= result < size
+  claim if 0 <= index < 2 * size {
+    result == if index < size { index } else { index - size }
+  }
+
+  index.floor_mod(size)
 }
 
 fn wrap(index: Int, size: Size) -> Size {
   proved require size > 0
-  claim result == index.floor_mod(size)
+  claim result == modulo(index, size)
 
   // Most cells are inside the edges, and dividing is slow.
   if 0 <= index < size { index } else { index.floor_mod(size) }
 }
 
 pub fn Picture.at_wrapped(self, row: Int, column: Int) -> Char {
-  claim result == @at(@wrapped(row, column).row, @wrapped(row, column).column)
+  claim result == @at(modulo(row, @height()), modulo(column, @width))
 
   // Wrapping by each list's own size spares a search the tests that its indexes are in range.
   symbols = @rows[wrap(row, @rows.size)]

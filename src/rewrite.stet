@@ -1,5 +1,7 @@
 // Applies a rule to the grid. Replacements are drawn on a transparent sheet, which is then laid
 // over the grid, so that none of them can see what another wrote.
+part proofs/rewrite
+
 import random
 import ./grid { Grid }
 import ./matching { Patch, filled_in, find_matches, has_match }
@@ -24,6 +26,8 @@ pub spec fn lands(
 }
 
 pub spec fn writes(rule: Rule, patch: Patch, cells: Picture, row: Int, column: Int) -> Bool {
+  opaque
+
   if patch.variant >= rule.variants.size { return false }
   after = rule.variants[patch.variant].pair.after
   any down in 0..after.height(), across in 0..after.width {
@@ -31,8 +35,28 @@ pub spec fn writes(rule: Rule, patch: Patch, cells: Picture, row: Int, column: I
   }
 }
 
+// Like `writes`, for just the part of the after picture that comes before this cell of it.
+pub spec fn writes_before(
+  rule: Rule,
+  patch: Patch,
+  next_down: Int,
+  next_across: Int,
+  cells: Picture,
+  row: Int,
+  column: Int,
+) -> Bool {
+  if patch.variant >= rule.variants.size { return false }
+  after = rule.variants[patch.variant].pair.after
+  any down in 0..after.height(), across in 0..after.width {
+    (down, across) < (next_down, next_across)
+      and lands(rule, patch, down, across, cells, row, column)
+  }
+}
+
 // The canvas has all that the patch's after picture comes to, when the grid was `cells`.
 spec fn is_drawn(canvas: Picture, rule: Rule, patch: Patch, cells: Picture) -> Bool {
+  opaque
+
   if patch.variant >= rule.variants.size { return false }
   pair = rule.variants[patch.variant].pair
   every down in 0..pair.after.height(), across in 0..pair.after.width {
@@ -149,16 +173,22 @@ pub fn apply(rule: Rule, edit grid: Grid, edit rng: random.Rng) -> List<Patch> {
 
   (chosen, sheet) = fit_together(rule, grid, candidates)
   proof match_changes_a_cell(rule, chosen[0], grid, sheet)
-  grid.cover(sheet)
-  chosen
-}
-
-proof fn match_changes_a_cell(rule: Rule, patch: Patch, grid: Grid, sheet: Picture) {
-  require patch.matches(rule, grid)
-  require sheet.is_same_size(grid.cells) and is_drawn(sheet, rule, patch, grid.cells)
-  claim any row in 0..grid.cells.height(), column in 0..grid.cells.width {
-    sheet.at(row, column) != wildcard and sheet.at(row, column) != grid.cells.at(row, column)
+  prove every patch in chosen {
+    every row in 0..sheet.height(), column in 0..sheet.width {
+      if writes(rule, patch, grid.cells, row, column) {
+        grid.can_hold(row, column, sheet.at(row, column))
+      }
+    }
+  } by {
+    match_fills_its_cells(rule, patch, grid, sheet)
   }
+
+  grid.cover(sheet)
+  prove every patch in chosen { is_drawn(grid.cells, rule, patch, old grid.cells) } by {
+    stays_drawn(sheet, grid.cells, rule, patch, old grid.cells)
+  }
+
+  chosen
 }
 
 // The sheet holds all that these patches write, and nothing else.
@@ -182,8 +212,14 @@ fn fit_together(rule: Rule, grid: Grid, candidates: [Patch]) -> (List<Patch>, Pi
     invariant sheet.is_same_size(grid.cells) and shows(sheet, rule, chosen, grid.cells)
     invariant is_full_choice(chosen, candidates[..at], rule, grid.cells)
 
-    if has_room(sheet, rule, patch) {
+    if has_room(sheet, rule, patch, proof_only(grid.cells)) {
+      spec earlier = sheet
       draw(edit sheet, rule, patch, grid)
+      proof match_fills_its_cells(rule, patch, grid, sheet)
+      prove every made in chosen { is_drawn(sheet, rule, made, grid.cells) } by {
+        stays_drawn(earlier, sheet, rule, made, grid.cells)
+      }
+
       chosen.push(patch)
     }
   }
@@ -201,14 +237,20 @@ spec fn is_full_choice(chosen: [Patch], candidates: [Patch], rule: Rule, area: P
     }
 }
 
-fn has_room(sheet: Picture, rule: Rule, patch: Patch) -> Bool {
-  proved require patch.variant < rule.variants.size
+fn has_room(sheet: Picture, rule: Rule, patch: Patch, cells: ProofOnly<Picture>) -> Bool {
+  proved require patch.variant < rule.variants.size and sheet.is_same_size(cells)
   claim result == every row in 0..sheet.height(), column in 0..sheet.width {
-    if writes(rule, patch, sheet, row, column) { sheet.at(row, column) == wildcard }
+    if writes(rule, patch, cells, row, column) { sheet.at(row, column) == wildcard }
   }
 
   for down, symbols in rule.variants[patch.variant].pair.after.rows {
     for across, symbol in symbols {
+      invariant every row in 0..sheet.height(), column in 0..sheet.width {
+        if writes_before(rule, patch, down, across, cells, row, column) {
+          sheet.at(row, column) == wildcard
+        }
+      }
+
       if symbol != wildcard
           and sheet.at_wrapped(patch.top + down, patch.left + across) != wildcard {
         return false
@@ -227,10 +269,29 @@ fn draw(edit sheet: Picture, rule: Rule, patch: Patch, grid: Grid) {
       or sheet.at(row, column) == (old sheet).at(row, column)
   }
 
+  spec pair = rule.variants[patch.variant].pair
+  proof unfold rule.variants[patch.variant].is_ready(rule.names)
+
   for down, cells in rule.variants[patch.variant].pattern.rows {
     for across, cell in cells {
+      invariant sheet.is_same_size(grid.cells)
+      invariant every row in 0..pair.after.height(), column in 0..pair.after.width {
+        symbol = pair.after.at(row, column)
+        if (row, column) < (down, across) and symbol != wildcard {
+          sheet.at_wrapped(patch.top + row, patch.left + column)
+            == filled_in(symbol, pair, rule.names, grid.cells, patch.top, patch.left)
+        }
+      }
+
+      invariant every row in 0..sheet.height(), column in 0..sheet.width {
+        writes(rule, patch, grid.cells, row, column)
+          or sheet.at(row, column) == (old sheet).at(row, column)
+      }
+
+      prove cell.written.is_for(pair.after.at(down, across), pair.before, rule.names)
       if cell.written is not :wildcard {
         place = grid.cells.wrapped(patch.top + down, patch.left + across)
+        prove lands(rule, patch, down, across, grid.cells, place.row, place.column)
         sheet.put(place.row, place.column, cell.written.symbol(grid.cells, patch.top, patch.left))
       }
     }
