@@ -1,7 +1,9 @@
 // Finds the places where a rule could be applied.
+part proofs/matching
+
 import ./grid { Grid }
 import ./names { Names }
-import ./picture { Picture, Place, wildcard }
+import ./picture { Picture, Place, modulo, wildcard }
 import ./rule { Pair, Rule }
 
 // One of a rule's variants, with its top left corner on this cell of the grid.
@@ -107,6 +109,56 @@ pub spec fn has_match(rule: Rule, grid: Grid) -> Bool {
   opaque
 
   any patch: Patch { patch.matches(rule, grid) }
+}
+
+// How far something is slid round. Either number may be negative, or more than the grid's size.
+pub data Slide { down: Int, across: Int }
+
+pub spec fn Slide.moves_picture(self, from: Picture, to: Picture) -> Bool {
+  to.is_same_size(from) and every row in 0..from.height(), column in 0..from.width {
+    to.at(modulo(row + @down, to.height()), modulo(column + @across, to.width))
+      == from.at(row, column)
+  }
+}
+
+pub spec fn Slide.moves_grid(self, from: Grid, to: Grid) -> Bool {
+  from.wraps
+    and to.wraps
+    and @moves_picture(from.cells, to.cells)
+    and @moves_picture(from.locks.value, to.locks.value)
+}
+
+pub spec fn Slide.moves_patch(self, from: Patch, to: Patch, area: Picture) -> Bool {
+  area.has(from.top, from.left)
+    and to.variant == from.variant
+    and to.top == modulo(from.top + @down, area.height())
+    and to.left == modulo(from.left + @across, area.width)
+}
+
+// If a grid that wraps is slid round with its locks, the same patches match, slid with it.
+pub proof fn no_place_is_special(
+  slide: Slide,
+  rule: Rule,
+  grid: Grid,
+  slid: Grid,
+  patch: Patch,
+  moved: Patch,
+) {
+  require slide.moves_grid(grid, slid) and slide.moves_patch(patch, moved, grid.cells)
+  claim patch.matches(rule, grid) == moved.matches(rule, slid)
+
+  if patch.variant < rule.variants.size {
+    pair = rule.variants[patch.variant].pair
+    sliding_keeps_the_view(slide, pair, grid.cells, slid.cells, patch, moved)
+    sliding_keeps_the_view(slide, pair, grid.locks.value, slid.locks.value, patch, moved)
+    if patch.matches(rule, grid) {
+      same_view_matches(pair, rule.names, grid, slid, patch, moved)
+    }
+
+    if moved.matches(rule, slid) {
+      same_view_matches(pair, rule.names, slid, grid, moved, patch)
+    }
+  }
 }
 
 fn matches_at(grid: Grid, rule: Rule, variant: Size, top: Size, left: Size) -> Bool {

@@ -233,3 +233,38 @@ test "with wrap, a rule does what walking round the edges would do" (
     expect_model_agrees(board, plans.map(plan => plan.pair()), symmetry, listings, edit rng)
   }
 }
+
+// Moves the bottom rows to the top, and the last columns to the front.
+fn slid(drawn: Picture, down: Int, across: Int) -> Picture {
+  (row, column) = (drawn.height() - down, drawn.width - across)
+  rows = (drawn.rows[row..] + drawn.rows[..row]).map(line => line[column..] + line[..column])
+  Picture.of(rows) else panic("it's still a rectangle")
+}
+
+test "sliding a grid and its locks round slides its matches" (
+  listings: [Listing; 3],
+  plan: PairPlan,
+  symmetry: Symmetry,
+  seed: Int,
+) {
+  var rng = random.new(seed)
+  board = wrapping_board(edit rng)
+  (height, width) = (board.cells.height(), board.cells.width)
+  (down, across) = (rng.below(height), rng.below(width))
+  moved = Board {
+    ..board,
+    cells: slid(board.cells, down, across),
+    locks: slid(board.locks, down, across),
+  }
+
+  matches = [board, moved].map(start => {
+    program = parse(source_of(start, [plan.pair()], symmetry, listings))
+    find_matches(program.rules()[0].value, program.grid)
+  })
+
+  expect matches[1].size == matches[0].size
+  for patch in matches[0] {
+    (top, left) = ((patch.top + down) % height, (patch.left + across) % width)
+    expect matches[1].has(Patch { ..patch, top, left })
+  }
+}
