@@ -145,7 +145,10 @@ pub proof fn names_stay_out(rule: Rule, patches: [Patch], before: Grid, after: G
   require is_application(rule, patches, before, after) and rule.names.are_absent_from(before.cells)
   claim rule.names.are_absent_from(after.cells)
 
-  unfold is_application(rule, patches, before, after)
+  // Taking the patches one at a time spares the prover a long search.
+  prove every patch in patches { writes_no_name(rule, patch, before.cells, after.cells) } by {
+    match_writes_no_name(rule, patch, before, after.cells)
+  }
 }
 
 // Returns the patches that were replaced.
@@ -274,7 +277,6 @@ fn draw(edit sheet: Picture, rule: Rule, patch: Patch, grid: Grid) {
 
   for down, cells in rule.variants[patch.variant].pattern.rows {
     for across, cell in cells {
-      invariant sheet.is_same_size(grid.cells)
       invariant every row in 0..pair.after.height(), column in 0..pair.after.width {
         symbol = pair.after.at(row, column)
         if (row, column) < (down, across) and symbol != wildcard {

@@ -32,3 +32,15 @@ proof fn stays_drawn(from: Picture, to: Picture, rule: Rule, patch: Patch, cells
 
   claim is_drawn(to, rule, patch, cells)
 }
+
+spec fn writes_no_name(rule: Rule, patch: Patch, cells: Picture, sheet: Picture) -> Bool {
+  every row in 0..sheet.height(), column in 0..sheet.width {
+    if writes(rule, patch, cells, row, column) { not rule.names.has(sheet.at(row, column)) }
+  }
+}
+
+proof fn match_writes_no_name(rule: Rule, patch: Patch, grid: Grid, sheet: Picture) {
+  require patch.matches(rule, grid) and rule.names.are_absent_from(grid.cells)
+  require sheet.is_same_size(grid.cells) and is_drawn(sheet, rule, patch, grid.cells)
+  claim writes_no_name(rule, patch, grid.cells, sheet)
+}
