@@ -28,6 +28,7 @@ It exits with 1 for a mistake in a program, and with 2 for a wrong command line,
 ## Limits
 - In a rule, a picture's row can be exactly `->` only on the arrow's row, as in `-> -> <-`. On any other row it's taken for an arrow with a picture missing.
 - A line that begins with `;`, after any indentation, is a comment, even between a picture's rows. So a row that begins with one is left out, with no warning.
+- A `wrap` that's indented under `grid` is a row of its picture, so in a grid four cells wide it's accepted, and joins no edges.
 - Each frame searches the whole grid. That's instant for a grid that fits on a screen. A whole maze of 101 by 101 takes about 2 seconds, and one of 201 by 201 about 30.
 
 ## What's proved
@@ -43,6 +44,8 @@ These hold for any program, grid and seed. Each says where its proof stops.
 **Pairs.** When a pair's rows are accepted, its before picture is their first words and its after picture is their last. No such row is an arrow with a picture on just one side. Finding those rows in the file is only tested, and so are accepting the right ones and saying which side is missing.
 
 **Names.** When the `let` lines are accepted, each of their names is given once and means what its line says, whatever the order and repeats of its list. Every rule is read with all of them. In a replacement, a name's cells in the before picture all held one character, which its `let` allows, and its cells in the after picture get that character. No name is in the starting grid, and no replacement puts one there. Which lines are refused is only tested, and so are the messages.
+
+**Edges.** The grid's edges join just when a line outside any group says `wrap`, and that holds for the whole run. Without it, a patch only matches inside the grid. With it, a patch matches over any edge as it would anywhere else: if the grid and its locks are slid round by any number of rows and columns, the same patches match, slid with it, and each is in luck's list exactly once. A patch that comes round onto its own cells doesn't match if it would write two different characters to one of them. All else that's proved here holds over an edge too. That such a patch is chosen as often as any other and wins its share of collisions is only tested, and so is which `wrap` lines are refused.
 
 **Rotations.** A rule turns just when it says `rotate`, and mirrors just when it says `mirror`. It holds each of its pairs in every facing that was asked for, or one that's identical to that, and holds nothing else. It never holds two identical pairs, counting those that only differ by trading names of the same meaning, one for one. Luck chooses from a list that has each match exactly once. That the choice then comes out even is only tested, and so are labels such as "turned left" and that the first of identical pairs is the one that's kept.
 
@@ -60,8 +63,8 @@ Besides the jobs named above:
 - That a comment never cuts a picture's row short unless there's a space or a tab before it. A semicolon is tried after each character of every kind of line.
 - That `step` refuses to start without a keyboard or a screen, and leaves the terminal as it was.
 - Whole runs of nested `repeat`, `first` and `random`, which are compared with a simple model. That `random` chooses evenly is counted over many seeds.
-- Whole rules with names, from their text to the grid that they leave, which are compared with a model that spells out every plain pair and tries every renaming.
-- That a program without `let` gives the frames that it gave before there were names. The five older examples are checked for three seeds. Speed is only measured by hand.
+- Whole rules with names, with and without `wrap`, from their text to the grid that they leave, which are compared with a model that spells out every plain pair, tries every renaming and walks round the edges a cell at a time. A Game of Life glider is flown over a corner and back to its start.
+- That a program without `let` gives the frames that it gave before there were names. The five older examples are checked for three seeds. Those and `layers` also check that a program without `wrap` gives the frames that it did. Speed is only measured by hand.
 - Laying out the printed frames and the stepping screen. The two are compared with each other for several seeds.
 
 ## What's checked as it runs

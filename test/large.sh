@@ -35,6 +35,11 @@ for example in maze sand path frogs triangle; do
 done > frames
 test "$(cksum < frames)" = '197653260 1551663'
 
+# And this is of the frames that an example with names printed before edges could join.
+"$PROGRAM" example layers > layers
+for seed in 1 2 -7; do "$PROGRAM" run layers --seed "$seed"; done > frames
+test "$(cksum < frames)" = '4289300198 41629'
+
 # Eight names of ten characters each stand for a hundred million plain pairs, so this only ends if
 # they aren't tried one by one. Spinning a ring moves digits, and never makes or loses one.
 row=$(printf '0123456789%.0s' $(seq 100))
