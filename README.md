@@ -32,34 +32,47 @@ It exits with 1 for a mistake in a program, and with 2 for a wrong command line,
 - Each frame searches the whole grid. That's instant for a grid that fits on a screen. A whole maze of 101 by 101 takes about 2 seconds, and one of 201 by 201 about 30.
 
 ## What's proved
-These hold for any program, grid and seed. Each says where its proof stops.
+These hold for every seed, and for any program that's accepted. Each says where its proof stops. They all depend on two jobs that are only tested:
+- **Reading the file:** which programs are accepted, splitting one into lines and keywords, which lines are under which, and that no rule or pair is left out.
+- **Showing the frames:** that `run` prints them all, and that `run` and `step` lay out the grid, its marks and the legend correctly.
 
-**Frames.** Each frame after the start is one application of one of the program's rules to the frame before, and looks different from it. When there's no next frame, the grid stays as it was. In an application:
+A patch *matches* when the grid shows its before picture, and its after picture would change at least one cell and no locked one.
+
+**Frames.** Each frame after the start comes from applying one of the program's rules to the frame before, and looks different from it. When there's no next frame, the grid stays as it was. Within a frame:
 - The replacements all match the grid as it was. No two write to the same cell, and each is drawn in full.
 - A cell that none of them writes stays as it was, and a `?` writes nothing.
-- A rule that matches makes a replacement. `once` makes just one, and `everywhere` leaves out only a match that collides with one that it made.
+- A rule that matches on its turn makes a replacement. `once` makes just one. `everywhere` only leaves out a match if another that it made writes to one of the same cells.
 
-**Locks.** A cell is locked just when a `lock` lists its character or a name for it, or draws an x on it, and a locked cell always has its starting character. Splitting the file into lines and keywords is only tested.
+**Locks.** A cell is locked just when a `lock` lists its starting character or a name for it, or draws an x on it. A locked cell never changes.
 
-**Pairs.** When a pair's rows are accepted, its before picture is their first words and its after picture is their last. No such row is an arrow with a picture on just one side. Finding those rows in the file is only tested, and so are accepting the right ones and saying which side is missing.
+**Pairs.** A pair's before picture is the first word of each of its rows, and its after picture is the last. A row that has an arrow with a picture on just one side is never accepted. Saying which side is missing is only tested.
 
-**Names.** When the `let` lines are accepted, each of their names is given once and means what its line says, whatever the order and repeats of its list. Every rule is read with all of them. In a replacement, a name's cells in the before picture all held one character, which its `let` allows, and its cells in the after picture get that character. No name is in the starting grid, and no replacement puts one there. Which lines are refused is only tested, and so are the messages.
+**Names.** Each name is given once, holds for every rule, and means what its `let` says, whatever the order and repeats of its list. Throughout one replacement, a name matches and writes a single character, which its `let` allows. No name is in the starting grid, and no replacement puts one there.
 
-**Edges.** The grid's edges join just when a line outside any group says `wrap`, and that holds for the whole run. Without it, a patch only matches inside the grid. With it, a patch matches over any edge as it would anywhere else: if the grid and its locks are slid round by any number of rows and columns, the same patches match, slid with it, and each is in luck's list exactly once. A patch that comes round onto its own cells doesn't match if it would write two different characters to one of them. All else that's proved here holds over an edge too. That such a patch is chosen as often as any other and wins its share of collisions is only tested, and so is which `wrap` lines are refused.
+**Edges.** The grid's edges join just when `wrap` is on a line that isn't indented under another, and they stay joined for the whole run. Without `wrap`, a patch only matches inside the grid. With it:
+- If the grid and its locks are slid round by any number of rows and columns, the same patches match, slid with it.
+- A picture that's larger than the grid comes round onto its own cells. It doesn't match if it would write two different characters to one of them.
+- All else that's proved here holds over an edge too.
 
-**Rotations.** A rule turns just when it says `rotate`, and mirrors just when it says `mirror`. It holds each of its pairs in every facing that was asked for, or one that's identical to that, and holds nothing else. It never holds two identical pairs, counting those that only differ by trading names of the same meaning, one for one. Luck chooses from a list that has each match exactly once. That the choice then comes out even is only tested, and so are labels such as "turned left" and that the first of identical pairs is the one that's kept.
+**Rotations.** A rule turns just when it says `rotate`, and mirrors just when it says `mirror`. It tries its pairs in each of those ways, and in no other. Identical pairs count once, and so do those that only differ by trading names of the same meaning. Labels such as "turned left" are only tested, and so is keeping the first of two identical pairs.
 
-**Groups.** A program makes a frame if any of its rules matches the starting grid. A group is of the kind that its word names. Once it's reached, a `repeat` goes on until nothing in it matches or it has had its count of rounds, and it never has more than that count. `first` and `random` change something if anything in them matches. The search for the next frame always ends, though a program may make frames forever. That every step of a program or a `repeat` gets its turn, in order, is only tested. So is which step `first` or `random` runs, and that it's just one.
+**Chances.** The list that a rule chooses from has each match exactly once, including those that run over an edge. Different matches count separately even if they make the same change, as the four turns of `a? -> b?` do. That each is then chosen equally often is only tested, and so is fairness when two want the same cell.
 
-**Seeds.** `run` and `step` begin with the seed in their options, and only the `n` key changes it. For one program and seed, the frame with a given number is always the same, whether `run` prints it or `step` reaches it, forward or backward. A step moves by exactly one frame, except at either end. The compiler also checks that a run can't reach a clock, a file or any other source of chance. That another seed gives other luck is only tested, and so are reading the command line, `--frames`, `--last` and which key does what.
+**Groups.** A program makes a frame if any of its rules matches the starting grid. The search for the next frame always ends, though a program may make frames forever. Once a group is reached:
+- `repeat` goes on until nothing in it matches or it has had its count of rounds, and it never has more than that count.
+- `first` and `random` change something if anything in them matches.
 
-**Marks.** Every cell that changed has the capital letter of the patch that wrote it, and no other cell has a capital. Each such letter has a line in the legend that names the rule. If a rule has more than 26 pairs, counting their rotations, those after Z share `*` in place of a capital. Small letters and the rest of that line are only tested.
+The order is only tested: that a program, or a round of a `repeat`, runs each thing in it once, from top to bottom, and that `first` and `random` run just one, and choose it correctly.
+
+**Seeds.** For one program and seed, the frame with a given number is always the same, whether `run` prints it or `step` reaches it, forward or backward. No frame depends on a clock, another file or any other source of chance. `run` and `step` begin with the seed that they're given, and only the `n` key changes it. A step moves by exactly one frame, except at either end. That another seed gives other luck is only tested, and so are reading the command line, `--frames`, `--last` and which key does what.
+
+**Marks.** Every cell that changed has the capital letter of the patch that wrote it, and no other cell has a capital. Each such letter has a line in the legend that names the rule. If a rule has more than 26 pairs, counting their rotations, those after Z are still marked and named, but that their mark is `*` is only tested. So are the small letters and the rest of the legend's line.
 
 The proofs are about code that runs to its end, so they don't rule out a crash or running out of memory. They rely on the claims of Stet's own libraries.
 
 ## What's only tested
 Besides the jobs named above:
-- Reading the grid's picture, that no rule in the file is left out, how groups nest, their counts, colors (with or without names), and the messages for mistakes. Generated trees of rules and groups are written out and read back.
+- Reading the grid's picture, rules' names, how groups nest, their counts, colors (with or without names), and the messages for mistakes. Generated trees of rules and groups are written out and read back.
 - That a comment never cuts a picture's row short unless there's a space or a tab before it. A semicolon is tried after each character of every kind of line.
 - That `step` refuses to start without a keyboard or a screen, and leaves the terminal as it was.
 - Whole runs of nested `repeat`, `first` and `random`, which are compared with a simple model. That `random` chooses evenly is counted over many seeds.
