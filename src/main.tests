@@ -511,6 +511,43 @@ test "rules prints nothing new for wrap" with scenarios {
   with_tool(() => expect_prints("rules a.txt", "{drop}\nwrap", run_command("rules drop").stdout))
 }
 
+test "a switched-off heading that would hand on its pictures is a mistake" with scenarios {
+  (source, line) = each(
+    ("grid\n  o..\nrule walk: once\n  o. -> .o\n\n;rule rub out: once\n  o -> .\n", 6),
+    ("grid\n  o..\n\n;; lock\n  ..x\nrule walk: once\n  o. -> .o\n", 4),
+  )
+  message = "this heading is switched off, but line {line + 1} isn't, and would join the pictures above. Comment out its pictures too, or remove the heading"
+  with_tool(() => expect_refused(source, line, message))
+}
+
+test "a heading can be switched off with its pictures, or above a rule's first row" with scenarios {
+  source = """
+    grid
+
+      o.x.
+    ;  oooo
+      ..o.
+
+    ;lock
+    ;  x...
+    ;  ....
+
+    rule walk: everywhere
+    ;rule walk: once
+      o. -> .o
+
+    ; rule of thumb: an x walks too
+      x. -> .x
+
+    ;rule rub out: once
+    ;  o -> .
+
+    rule shine: once
+      x -> *
+    """
+  with_tool(() => expect_prints("run a.txt --last", source, ".o.*\n...o\n"))
+}
+
 test "a reader that goes away ends the tool with 141" with scenarios {
   with_tool(() => {
     process = start_command("run drop")
