@@ -397,6 +397,91 @@ test "a semicolon anywhere begins a comment, unless it would cut a row short" (n
   }
 }
 
+table Remark     | text: Str                          | is_heading: Bool {
+  nothing        | ""                                 | false
+  grid           | "grid"                             | true
+  lock           | "lock \t"                          | true
+  noted_lock     | "lock;the walls"                   | true
+  rule           | "rule rub out: once"               | true
+  odd_rule       | "rule\tcaída :mirror,everywhere,"  | true
+  noted_rule     | "rule r: once, rotate ; not\u{a0}" | true
+  row            | "o -> ."                           | false
+  listing_lock   | "lock #"                           | false
+  about_grid     | "grid of sand"                     | false
+  capital        | "Lock"                             | false
+  group          | "repeat"                           | false
+  wrap           | "wrap"                             | false
+  proverb        | "rule of thumb: once is enough"    | false
+  plural         | "rules r: once"                    | false
+  no_name        | "rule : once"                      | false
+  no_mode        | "rule r: rotate ; once"            | false
+  two_modes      | "rule r: once, everywhere"         | false
+  invisible      | "rule r\u{200b}: once"             | false
+  second_comment | "was ;rule r: once"                | false
+}
+
+table Lead  | text: Str {
+  semicolon | ";"
+  space     | " "
+  tab       | "\t"
+}
+
+// A line that's all comment. These come before and after one of its semicolons.
+data Comment { before: List<Lead>, after: List<Lead>, remark: Remark }
+
+fn Comment.text(self) -> Text {
+  (@before + [Lead.semicolon] + @after).map(lead => lead.text).join("") + @remark.text
+}
+
+fn read_with_lines_under(at: Int, added: [Text]) -> Reading {
+  read_with_line(at, line_kinds[at].0 + added.map(line => "\n{line}").join(""))
+}
+
+// This line is a row, and its grid, lock or rule has another under it.
+fn has_next_row(at: Int) -> Bool {
+  line_kinds[at].1 and line_kinds[at + 1..].first_where(kind => kind.0 != "") is some((_, true))
+}
+
+fn Reading.is_refused(self, line: Int, words: Str) -> Bool {
+  self is :refused(mistake) and mistake.line == line and mistake.message.contains(words)
+}
+
+test "comment lines change nothing, unless one is a heading between rows" (
+  comments: List<Comment>,
+) {
+  for at in 0..line_kinds.size {
+    reading = read_with_lines_under(at, comments.map(comment => comment.text()))
+    if has_next_row(at) and comments.find_where(each => each.remark.is_heading) is some(first) {
+      expect reading.is_refused(at + 2 + first, "Comment out its pictures too")
+    } else {
+      expect reading is :accepted(_)
+      expect reading == read_with_lines_under(at, comments.map(_ => ";"))
+    }
+  }
+}
+
+test "a switched-off heading is blamed, whatever its pictures look like where they land" {
+  above = each("grid|   ab", "lock|   x.", "rule r: once|   a -> b")
+  (heading, row) = each(("grid", "abc"), ("lock", ".x"), ("rule s: once", "a? -> b?"))
+  indent = each("   ", " ", "     ", "\t")
+  rest = if above.starts_with("grid") { "" } else { "grid| ab" }
+  expect_mistake("{above}|;{heading}||{indent}{row}|{rest}", 3, "but line 5 isn't")
+}
+
+test "a heading that's switched off with its pictures isn't blamed for the line after them" {
+  (line, words) = each(
+    ("  rule t: once|   a -> b", "doesn't line up"),
+    ("\trepeat", "doesn't line up"),
+    ("   let G = a", "'let' can't be inside a rule"),
+    ("   wrap", "'wrap' can't be inside a rule"),
+  )
+  expect_mistake("repeat| rule r: once|   a -> b| ;rule s: once| ;  b -> a|{line}", 6, words)
+}
+
+test "a comment after a row is never a heading" {
+  expect parse("grid\n a ;lock\n b ;rule r: once\n c").grid.cells == sketch("a b c")
+}
+
 const sample_with_names = """
   let G H = o *
   grid
