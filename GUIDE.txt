@@ -34,6 +34,10 @@ A semicolon (;) begins a comment. After a row of a picture, it needs a space or
 a tab before it. A line that begins with a semicolon is all comment, even if
 it's indented or between the rows of a picture.
 
+To switch off a rule, put a semicolon before its heading and before each row of
+its pictures. The same goes for a grid or a lock. A heading that's switched off
+between two rows is a mistake, since its pictures would join those above it.
+
 
 READING A FRAME
 

@@ -17,6 +17,7 @@
 11. A program without `let` gives the same frames as it did before there were names, for every seed, and as quickly.
 12. With `wrap`, no place is special. If I slide the grid and its locks round by any number of rows and columns, the same patches match, slid with it, and each has the same chance.
 13. A program without `wrap` gives the same frames as it did before edges could join, for every seed, and as quickly.
+14. A switched-off heading never hands its pictures to the pictures above it.
 
 ## Other rules
 GUIDE.txt defines the language. Beyond it:
@@ -34,6 +35,7 @@ GUIDE.txt defines the language. Beyond it:
 - Without `wrap`, a `?` has to lie inside the grid, like the rest of its picture.
 - A rule's row of just two words lacks its after picture if the second is `->`, or else its before picture if the first is. The top such row is reported, even if spaces in the picture's place put it out of line with the other rows.
 - Only a line's first `;` counts. One that touches a picture's row is reported ahead of that row's width or its missing picture.
+- A switched-off heading may have its own comment after it, as in `;lock ; the walls`. The top one between a picture's rows is reported, ahead of what's wrong with the rows, even if they don't line up.
 - The starting grid can't contain `?`. Locking a character that isn't in it is a mistake, and so is locking a name that has none of its characters in it.
 - A character that's given two colors gets the later one, whether directly or through a name.
 - A `let` goes outside any group, has nothing under it, and holds for the whole program. Its names and listed characters are each one character that a picture can hold, other than `?`, and a name can't be `=`. A list has at least one character, and they needn't be in the grid. Any other form is a mistake at its line.

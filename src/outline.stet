@@ -1,7 +1,8 @@
-// The first half of reading a program: drops comments, and nests lines by their indentation.
+// The first half of reading a program: sets comments aside, and nests lines by their indentation.
 import unicode
 
 const byte_order_mark = "\u{feff}"
+const comment_lead = ascii_set("; \t")
 
 pub data Mistake { line: Int, message: Text }
 
@@ -9,37 +10,70 @@ pub data Mistake { line: Int, message: Text }
 pub data Block {
   line: Int,
   text: Text,
-  follows_blank: Bool,
-  touches_comment: Bool,  // It had a comment with no space or tab before it.
+  indent: Text = "",
+  follows_blank: Bool = false,
+  // The comment lines since the last line of code, each as it would read if it were switched on.
+  comments_above: List<Block> = [],
+  touches_comment: Bool = false,  // It had a comment with no space or tab before it.
   children: List<Block> = [],
 }
 
 pub fn Block.mistake(self, message: Str) -> Mistake { Mistake { line: @line, message } }
 
-// A line that doesn't line up with any earlier one, and the outline as far as that line.
-pub data Stray { line: Int, above: List<Block> }
+// The lines under this one at any depth, from the top down, with nothing left under them.
+pub fn Block.lines_under(self) -> List<Block> {
+  var lines = List<Block>()
+  for child in @children {
+    lines.push(Block { ..child, children: [] })
+    lines += child.lines_under()
+  }
 
-type Line { indent: Text, block: Block }
+  lines
+}
+
+// A line that doesn't line up with any earlier one, the outline as far as that line, and the lines
+// from there on.
+pub data Stray { line: Int, above: List<Block>, rest: List<Block> }
+
+// All the lines that were meant to be under a block that this one cut short.
+pub fn Stray.lines_under(self, block: Block) -> List<Block> {
+  end = @rest.find_where(line => block.indent.starts_with(line.indent)) else @rest.size
+  block.lines_under() + @rest[..end]
+}
 
 pub fn read_blocks(source: Str) -> List<Block> {
   // Some editors save ñ as an n and a tilde, which would take two cells.
   var lines = read_lines(unicode.nfc(source.trim_prefix(byte_order_mark)))
   blocks = take_blocks(edit lines)
-  if lines.first() is some(stray) { fail Stray { line: stray.block.line, above: blocks } }
+  if lines.first() is some(stray) {
+    fail Stray { line: stray.line, above: blocks, rest: lines.map(line => line) }
+  }
+
   blocks
 }
 
-fn read_lines(source: Str) -> Deque<Line> {
-  var lines = Deque<Line>(), follows_blank = false
+fn read_lines(source: Str) -> Deque<Block> {
+  var lines = Deque<Block>(), follows_blank = false, comments = List<Block>()
   for index, whole in source.lines() {
+    line = index + 1
     (code, comment) = whole.cut(';')
-    if whole.is_blank() { follows_blank = true }
-    if code.is_blank() { continue }
+    if whole.is_blank() {
+      follows_blank = true
+      continue
+    }
+
+    if code.is_blank() {
+      text = single_spaced(whole.trim_start_chars(comment_lead).cut(';').0)
+      comments.push(Block { line, text })
+      continue
+    }
 
     block = Block {
-      line: index + 1,
-      text: code.words().list().join(" "),
+      line,
+      indent: code[..code.size - code.trim_start().size],
+      text: single_spaced(code),
       follows_blank,
+      comments_above: replace(edit comments, []),
       touches_comment: comment is not none and not (code.ends_with(" ") or code.ends_with("\t")),
     }
 
@@ -49,28 +83,27 @@ fn read_lines(source: Str) -> Deque<Line> {
       )
     }
 
-    lines.push_back(Line { indent: code[..code.size - code.trim_start().size], block })
+    lines.push_back(block)
     follows_blank = false
   }
 
   lines
 }
 
-fn is_invisible(symbol: Char) -> Bool {
+fn single_spaced(code: Str) -> Text { code.words().list().join(" ") }
+
+pub fn is_invisible(symbol: Char) -> Bool {
   not unicode.is_printable(symbol) or unicode.is_default_ignorable(symbol)
 }
 
 // Takes the next line and those that line up with it, along with all that's under them.
-fn take_blocks(edit lines: Deque<Line>) -> List<Block> {
+fn take_blocks(edit lines: Deque<Block>) -> List<Block> {
   indent = lines.first()?.indent else return []
   var blocks = List<Block>()
   while lines.first()?.indent == indent and lines.pop_front() is some(line) {
     has_children =
       lines.first() is some(next) and next.indent != indent and next.indent.starts_with(indent)
-    blocks.push(Block {
-      ..line.block,
-      children: if has_children { take_blocks(edit lines) } else { [] },
-    })
+    blocks.push(Block { ..line, children: if has_children { take_blocks(edit lines) } else { [] } })
   }
 
   blocks

@@ -11,6 +11,10 @@ import ./rule { Drawing, Mode, Pair, Rule, Symmetry }
 
 const arrow = "->"
 
+const keywords: List<Text> = [
+  "grid", "wrap", "let", "lock", "color", "rule", "repeat", "first", "random",
+]
+
 pub fn parse(source: Str) -> Program {
   // A cell is locked just when one of the program's `lock` lines asks for it.
   claim if succeeds {
@@ -43,8 +47,10 @@ pub fn parse(source: Str) -> Program {
   var start: Picture? = none, lock_blocks = List<Block>(), steps = List<Step>()
   var colors = List<Coloring>(), wraps = false
   blocks = outline.read_blocks(source) catch Stray(stray) {
-    // Drawing a before picture's top row as spaces indents it, and then the next row looks stray.
-    for row in trailing_rule_rows(stray.above) { expect_both_pictures(row) }
+    if trailing_heading(stray.above) is some(heading) {
+      explain_crooked(heading, stray.lines_under(heading), heading.children)
+    }
+
     fail Mistake {
       line: stray.line,
       message: "this line doesn't line up with the ones above it. Check the spaces and tabs at its start",
@@ -81,10 +87,10 @@ pub fn parse(source: Str) -> Program {
   Program { grid: Grid(cells, parse_locks(lock_blocks, names, cells), wraps), names, steps, colors }
 }
 
-// The rows of the rule that these blocks end with, if they end with one.
-fn trailing_rule_rows(blocks: [Block]) -> [Block] {
-  last = blocks.last() else return []
-  if keyword(last) == "rule" { last.children } else { trailing_rule_rows(last.children) }
+// The grid, lock or rule that these blocks end with, if they end with one.
+fn trailing_heading(blocks: [Block]) -> read Block? {
+  last = try blocks.last()
+  if keyword(last) is "grid" | "lock" | "rule" { last } else { trailing_heading(last.children) }
 }
 
 fn keyword(block: Block) -> Str { block.text.cut(' ').0 }
@@ -116,19 +122,49 @@ fn rows_under(block: Block) -> [Block] {
 
   for at, row in block.children {
     if row.children.first() is some(crooked) {
-      // A row also looks crooked if its before picture was drawn as spaces.
-      if keyword(block) == "rule" {
-        for above in block.children[..at + 1] { expect_both_pictures(above) }
-        expect_both_pictures(crooked)
-      }
-
+      lines = block.lines_under()
+      explain_crooked(block, lines, lines[..at + 2])
       fail crooked.mistake(
         "the rows of a picture have to line up. Draw an empty cell as '.', and not as a space"
       )
     }
   }
 
+  expect_unbroken(block, block.children)
   block.children
+}
+
+// The lines under this heading don't all line up. This fails if another mistake may be why.
+// `top_rows` are those down to where they first go crooked.
+fn explain_crooked(heading: Block, lines: [Block], top_rows: [Block]) {
+  // A line that begins with a keyword was more likely indented by mistake than drawn as a row.
+  end = lines.find_where(line => keywords.has(keyword(line))) else lines.size
+  expect_unbroken(heading, lines[..end])
+  if keyword(heading) != "rule" { return }
+
+  // Drawing a before picture as spaces indents its row.
+  for row in top_rows { expect_both_pictures(row) }
+}
+
+// Looks at the lines that lie between the rows of a grid, a lock or a rule.
+fn expect_unbroken(heading: Block, rows: [Block]) {
+  if rows.is_empty() { return }
+
+  for row in rows[1..] {
+    comment = row.comments_above.first_where(each => is_heading(each)) else continue
+    if keyword(heading) == "rule" { expect_no_wrap_or_let(row) }
+    fail Mistake {
+      line: comment.line,
+      message: "this heading is switched off, but line {row.line} isn't, and would join the pictures above. Comment out its pictures too, or remove the heading",
+    }
+  }
+}
+
+// It's a correct line, of a kind that has pictures under it.
+fn is_heading(line: Block) -> Bool {
+  if keyword(line) != "rule" { return line.text is "grid" | "lock" }
+  _ = parse_rule_line(line) catch _ { return false }
+  not line.text.chars.any(symbol => outline.is_invisible(symbol))
 }
 
 fn expect_no_semicolon(row: Block) {
@@ -383,6 +419,13 @@ fn parse_rule(block: Block, names: Names) -> Rule {
     }
   }
 
+  RuleLine { name, mode, symmetry } = parse_rule_line(block)
+  Rule(name, mode, symmetry, parse_drawings(rows_under(block), names), names)
+}
+
+type RuleLine { name: Text, mode: Mode, symmetry: Symmetry }
+
+fn parse_rule_line(block: Block) -> RuleLine {
   (name, options) = (after_keyword(block) else "").cut(':')
   if name.is_blank() or options is not some(words) {
     fail block.mistake("a rule begins with a name and a colon, as in 'rule fall: once'")
@@ -409,7 +452,7 @@ fn parse_rule(block: Block, names: Names) -> Rule {
   }
 
   [mode] = modes else fail block.mistake("after the colon, say either 'once' or 'everywhere'")
-  Rule(name.trim(), mode, symmetry, parse_drawings(rows_under(block), names), names)
+  RuleLine { name: name.trim(), mode, symmetry }
 }
 
 // Blank lines separate a rule's pairs.
@@ -482,17 +525,25 @@ type PairRow { before: Text, after: Text, has_arrow: Bool }
 
 fn parse_pair_row(line: Block) -> PairRow {
   expect_both_pictures(line)
+  expect_no_wrap_or_let(line)
   match line.text.words().list() {
     [before, after] => PairRow { before, after, has_arrow: false }
     [before, middle, after] if middle == arrow => PairRow { before, after, has_arrow: true }
-    ["wrap"] => fail line.mistake(
-      "'wrap' can't be inside a rule. Move it to the left edge. If it's a picture's row, draw the other picture beside it"
-    )
-    ["let", _, _, ..] if line.text.contains(" = ") =>
-      fail line.mistake("'let' can't be inside a rule. Move it to the left edge")
     else => fail line.mistake(
       "draw the before and after pictures side by side, with spaces only between them, as in 'o. {arrow} .o'"
     )
+  }
+}
+
+fn expect_no_wrap_or_let(line: Block) {
+  if line.text == "wrap" {
+    fail line.mistake(
+      "'wrap' can't be inside a rule. Move it to the left edge. If it's a picture's row, draw the other picture beside it"
+    )
+  }
+
+  if keyword(line) == "let" and line.text.contains(" = ") {
+    fail line.mistake("'let' can't be inside a rule. Move it to the left edge")
   }
 }
 

@@ -437,9 +437,10 @@ fn read_with_lines_under(at: Int, added: [Text]) -> Reading {
   read_with_line(at, line_kinds[at].0 + added.map(line => "\n{line}").join(""))
 }
 
-// This line is a row, and its grid, lock or rule has another under it.
-fn has_next_row(at: Int) -> Bool {
-  line_kinds[at].1 and line_kinds[at + 1..].first_where(kind => kind.0 != "") is some((_, true))
+// Lines that are added under this one lie between two rows of a grid, a lock or a rule.
+fn is_between_rows(at: Int) -> Bool {
+  line_kinds[..at + 1].last_where(kind => kind.0 != "") is some((_, true))
+    and line_kinds[at + 1..].first_where(kind => kind.0 != "") is some((_, true))
 }
 
 fn Reading.is_refused(self, line: Int, words: Str) -> Bool {
@@ -451,7 +452,7 @@ test "comment lines change nothing, unless one is a heading between rows" (
 ) {
   for at in 0..line_kinds.size {
     reading = read_with_lines_under(at, comments.map(comment => comment.text()))
-    if has_next_row(at) and comments.find_where(each => each.remark.is_heading) is some(first) {
+    if is_between_rows(at) and comments.find_where(each => each.remark.is_heading) is some(first) {
       expect reading.is_refused(at + 2 + first, "Comment out its pictures too")
     } else {
       expect reading is :accepted(_)
