@@ -481,6 +481,59 @@ test "a patch drifts from one corner to the opposite one" with scenarios {
   with_tool(() => expect_prints("run a.txt --last", source, "o...\n....\n..o.\n....\n"))
 }
 
+test "with wrap, one cell doesn't count as three in a line" with scenarios {
+  source = """
+    grid
+      o.oo.ooo.
+    wrap
+    rule three in a line: everywhere, rotate
+      ooo -> ***
+    """
+  printed = """
+    Frame 0: the start, with seed 1
+    o.oo.ooo.
+
+    Frame 1: three in a line
+    o.oo.***.   .....AAA.
+    A = three in a line (line 5), 1 patch
+
+    Finished at frame 1.
+
+    """
+  with_tool(() => {
+    expect_prints("run a.txt", source, printed)
+    expect run_command("rules a.txt").stdout.contains("B (line 5, turned right)")
+  })
+}
+
+test "a wildcard can make one facing too wide, and the others keep their letters" with scenarios {
+  source = """
+    grid
+      o.
+      ..
+      #o
+    wrap
+    rule touch: everywhere, rotate
+      #o? -> ?x?
+    """
+  printed = """
+    Frame 0: the start, with seed 1
+    o.
+    ..
+    #o
+
+    Frame 1: touch
+    x.   B.
+    ..   ..
+    #o   b.
+    B = touch (line 7, turned right), 1 patch
+
+    Finished at frame 1.
+
+    """
+  with_tool(() => expect_prints("run a.txt", source, printed))
+}
+
 test "a picture's row can spell wrap" with scenarios {
   source = """
     grid
