@@ -111,6 +111,17 @@ pub spec fn has_match(rule: Rule, grid: Grid) -> Bool {
   any patch: Patch { patch.matches(rule, grid) }
 }
 
+// Different cells of a pair, even its wildcards, always lie on different cells of the grid.
+pub proof fn no_cell_is_covered_twice(rule: Rule, grid: Grid, patch: Patch, a: Place, b: Place) {
+  require patch.matches(rule, grid)
+
+  spec drawn = rule.variants[patch.variant].pair.before
+
+  require drawn.has(a.row, a.column) and drawn.has(b.row, b.column) and a != b
+  claim grid.cells.wrapped(patch.top + a.row, patch.left + a.column)
+    != grid.cells.wrapped(patch.top + b.row, patch.left + b.column)
+}
+
 // How far something is slid round. Either number may be negative, or more than the grid's size.
 pub data Slide { down: Int, across: Int }
 

@@ -118,21 +118,21 @@ fn walk(from: Int, steps: Int, size: Int, wraps: Bool) -> Int? {
 // What a plain pair writes at this corner, or none if it doesn't match.
 fn writes_of(pair: Pair, board: Board, top: Int, left: Int) -> List<(Int, Int, Char)>? {
   cells = board.cells
-  var writes = List<(Int, Int, Char)>()
+  var writes = List<(Int, Int, Char)>(), covered = Set<(Int, Int)>()
   for down in 0..pair.before.height() {
     for across in 0..pair.before.width {
       row = try walk(top, down, cells.height(), board.wraps)
       column = try walk(left, across, cells.width, board.wraps)
+      if covered.has((row, column)) { return none }
+      covered.add((row, column))
+
       wanted = pair.before.at(down, across)
       if wanted != '?' and wanted != cells.at(row, column) { return none }
 
       written = pair.after.at(down, across)
-      if written != '?' { writes.push_unique((row, column, written)) }
+      if written != '?' { writes.push((row, column, written)) }
     }
   }
-
-  // It can't be drawn in full if it has two characters for one cell.
-  if Set.of(writes.map(write => (write.0, write.1))).size < writes.size { return none }
 
   changes = writes.filter(((row, column, symbol)) => cells.at(row, column) != symbol)
   if changes.is_empty() or changes.any(((row, column, _)) => board.locks.at(row, column) == 'x') {
