@@ -193,8 +193,10 @@ or over two at a corner, whichever way it faces. So can its ? cells and names.
 Write "wrap" once, at the left edge, outside any group, with nothing indented
 under it. It holds for the whole program, even the lines above it.
 
-A picture that's wider or taller than the grid comes round to the same cells
-again. It doesn't match if it would write two different characters to one cell.
+A patch never covers the same cell twice. So a picture never matches while it
+faces a way that's wider or taller than the grid, counting its ? cells. It can
+still match facing another way. One that's exactly as wide or as tall as the
+grid can still run over the edge.
 
 
 GROUPS

@@ -1,8 +1,5 @@
 # Notes
 
-## Open question
-- With `wrap`, may a picture be wider or taller than the grid? The ticket doesn't say, and such a patch comes round onto its own cells. For now it may, so `rotate` also tries a pair's tall facings on a grid of one row. Where it would write two different characters to one cell, it doesn't match, since rule 2 says that it's drawn in full.
-
 ## Rules that must always hold
 1. Replacements made together all match the grid as it was.
 2. Replacements made together never write to the same cell, and each is drawn in full.
@@ -18,6 +15,7 @@
 12. With `wrap`, no place is special. If I slide the grid and its locks round by any number of rows and columns, the same patches match, slid with it, and each has the same chance.
 13. A program without `wrap` gives the same frames as it did before edges could join, for every seed, and as quickly.
 14. A switched-off heading never hands its pictures to the pictures above it.
+15. A patch never covers the same cell twice.
 
 ## Other rules
 GUIDE.txt defines the language. Beyond it:
@@ -44,7 +42,7 @@ GUIDE.txt defines the language. Beyond it:
 - A name in an after picture that isn't in its before picture is reported at the top such row. A name in the starting grid is reported at its `let`, one that's given twice at the later `let`, and one in a list at the `let` that lists it.
 - The `let` lines are read first, so a mistake in one is reported ahead of one in a grid, a lock, a color or a rule. A name in the starting grid is only noticed once the grid is read.
 - A `wrap` with more words after it, with lines under it, or inside a group or a rule is a mistake at its line, and so is a second `wrap`. A picture's row may still spell `wrap`.
-- With `wrap`, each way that a pair faces has one patch for each cell that its top left corner can lie on. So `aa -> bb` has two patches on the grid `aa`, though they cover the same cells.
+- With `wrap`, each way that a pair faces has one patch for each cell that its top left corner can lie on. So `aa -> bb` has two patches on the grid `aa`, though they cover the same cells. A facing that's wider or taller than the grid has none, but it keeps its letter, and `rules` shows it.
 - A patch that runs over an edge counts as one in the legend, and its letters go on the cells that it covers, on both sides. `wrap` changes nothing in how `run` and `step` lay out the grid, or in what `rules` prints.
 - A slid grid has the same chances, but the same seed may choose other patches on it.
 - Programs are UTF-8, with either kind of line ending, and are indented by spaces or tabs.

@@ -52,7 +52,7 @@ A patch *matches* when the grid shows its before picture, and its after picture 
 
 **Edges.** The grid's edges join just when `wrap` is on a line that isn't indented under another, and they stay joined for the whole run. Without `wrap`, a patch only matches inside the grid. With it:
 - If the grid and its locks are slid round by any number of rows and columns, the same patches match, slid with it.
-- A picture that's larger than the grid comes round onto its own cells. It doesn't match if it would write two different characters to one of them.
+- A patch never covers the same cell twice, even with its `?` cells. A facing that's wider or taller than the grid never matches, and any other may run over an edge.
 - All else that's proved here holds over an edge too.
 
 **Rotations.** A rule turns just when it says `rotate`, and mirrors just when it says `mirror`. It tries its pairs in each of those ways, and in no other. Identical pairs count once, and so do those that only differ by trading names of the same meaning. Labels such as "turned left" are only tested, and so is keeping the first of two identical pairs.

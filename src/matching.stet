@@ -26,41 +26,28 @@ pub spec fn filled_in(
   symbol
 }
 
-// The corner is on the grid, and the picture only runs over an edge if the grid wraps.
+// The corner is on the grid, and the picture is no wider or taller than the grid. It only runs over
+// an edge if the grid wraps.
 spec fn lies_on(grid: Grid, drawn: Picture, top: Int, left: Int) -> Bool {
   grid.cells.has(top, left)
+    and drawn.height() <= grid.cells.height()
+    and drawn.width <= grid.cells.width
     and (grid.wraps
       or (top + drawn.height() <= grid.cells.height() and left + drawn.width <= grid.cells.width))
 }
 
-// The pair lies on the grid, can be drawn in full, sees its before picture there, changes no locked
-// cell, and changes something. Without that last part, a group that repeats could go on forever
-// doing nothing.
+// The pair lies on the grid, sees its before picture there, changes no locked cell, and changes
+// something. Without that last part, a group that repeats could go on forever doing nothing.
 pub spec fn is_match(grid: Grid, pair: Pair, names: Names, top: Int, left: Int) -> Bool {
   height = pair.before.height()
   width = pair.before.width
   lies_on(grid, pair.before, top, left)
-    and writes_agree(grid.cells, pair, names, top, left)
     and every row in 0..height, column in 0..width {
       fits(grid, pair, names, top, left, row, column)
     }
     and any row in 0..height, column in 0..width {
       changes_cell(grid, pair, names, top, left, row, column)
     }
-}
-
-// Wherever two cells of the pair write to one cell of the grid, they write the same character.
-spec fn writes_agree(cells: Picture, pair: Pair, names: Names, top: Int, left: Int) -> Bool {
-  (height, width) = (pair.after.height(), pair.after.width)
-  every row in 0..height, column in 0..width, down in 0..height, across in 0..width {
-    (one, other) = (pair.after.at(row, column), pair.after.at(down, across))
-    if one != wildcard
-        and other != wildcard
-        and cells.wrapped(top + row, left + column) == cells.wrapped(top + down, left + across) {
-      filled_in(one, pair, names, cells, top, left)
-        == filled_in(other, pair, names, cells, top, left)
-    }
-  }
 }
 
 // This cell of the pair sees what it wants, and any lock allows what it writes.
@@ -118,6 +105,7 @@ pub proof fn no_cell_is_covered_twice(rule: Rule, grid: Grid, patch: Patch, a: P
   spec drawn = rule.variants[patch.variant].pair.before
 
   require drawn.has(a.row, a.column) and drawn.has(b.row, b.column) and a != b
+
   claim grid.cells.wrapped(patch.top + a.row, patch.left + a.column)
     != grid.cells.wrapped(patch.top + b.row, patch.left + b.column)
 }
@@ -218,51 +206,7 @@ fn matches_at(grid: Grid, rule: Rule, variant: Size, top: Size, left: Size) -> B
     }
   }
 
-  changes and can_draw_in_full(grid.cells, rule, variant, top, left)
-}
-
-// A pair that's larger than the grid comes round onto its own cells, and may want two different
-// characters in one of them.
-fn can_draw_in_full(cells: Picture, rule: Rule, variant: Size, top: Size, left: Size) -> Bool {
-  require variant < rule.variants.size
-  proved require cells.has(top, left)
-  claim result == writes_agree(cells, rule.variants[variant].pair, rule.names, top, left)
-
-  spec pair = rule.variants[variant].pair
-  proof unfold rule.variants[variant].is_ready(rule.names)
-
-  after = rule.variants[variant].pair.after
-  if after.height() <= cells.height() and after.width <= cells.width { return true }
-
-  var drawn = Map<Place, Char>()
-  for row, line in rule.variants[variant].pattern.rows {
-    for column, cell in line {
-      invariant every down in 0..after.height(), across in 0..after.width {
-        if (down, across) < (row, column) and after.at(down, across) != wildcard {
-          drawn.get(cells.wrapped(top + down, left + across))
-            == filled_in(after.at(down, across), pair, rule.names, cells, top, left)
-        }
-      }
-
-      invariant every place, _ in drawn {
-        any down in 0..after.height(), across in 0..after.width {
-          (down, across) < (row, column)
-            and after.at(down, across) != wildcard
-            and place == cells.wrapped(top + down, left + across)
-        }
-      }
-
-      prove cell.written.is_for(after.at(row, column), pair.before, rule.names)
-      if cell.written is :wildcard { continue }
-
-      written = cell.written.symbol(cells, top, left)
-      if drawn.get_or_insert(cells.wrapped(top + row, left + column), written) != written {
-        return false
-      }
-    }
-  }
-
-  true
+  changes
 }
 
 pub fn find_matches(rule: Rule, grid: Grid) -> List<Patch> {
@@ -277,6 +221,7 @@ pub fn find_matches(rule: Rule, grid: Grid) -> List<Patch> {
   var patches = List<Patch>()
   for variant in 0..rule.variants.size {
     before = rule.variants[variant].pair.before
+    if before.height() > grid.cells.height() or before.width > grid.cells.width { continue }
 
     // Unless the grid wraps, a corner needs room for the rest of its picture.
     (below, beside) = if grid.wraps { (0, 0) } else { (before.height() - 1, before.width - 1) }

@@ -66,23 +66,26 @@ test "names, locks and the need for a change all reach over an edge" {
   expect corners("ab > cb", locked_left) == [(0, 2)]
 }
 
-test "a picture that's larger than a grid that wraps sees the same cells again" {
-  expect corners("abab? > x????", unlocked("ab", wraps: true)) == [(0, 0)]
-  expect corners("abb > x??", unlocked("ab", wraps: true)) == []
-  expect corners("aaa aaa aaa > ??? ?b? ???", unlocked("a", wraps: true)) == [(0, 0)]
+test "a picture that's wider or taller than a grid that wraps never matches" {
+  (pair, rows) = each(
+    ("abab? > x????", "ab"),
+    ("abb > x??", "ab"),
+    ("aba > xyz", "ab"),
+    ("aba > a?x", "ab"),
+    ("aba > x?a", "ab"),
+    ("a a > x y", "aa"),
+    ("aa aa > x? ?y", "a"),
+    ("aaa aaa aaa > ??? ?b? ???", "a"),
+    (".G? > G?o", ".* .o"),
+  )
+  expect corners(pair, unlocked(rows, wraps: true)) == []
+}
+
+test "a pair's other facings still match" {
   expect corners("o. > .o", unlocked("o..", wraps: true), rotates: true) == [(0, 0), (0, 2)]
+  expect corners("o? > x?", unlocked("o . .", wraps: true), rotates: true) == [(0, 0), (2, 0)]
 }
 
 test "a picture that's as large as a grid that wraps has a patch at each corner" {
   expect corners("aa > bb", unlocked("aa", wraps: true)) == [(0, 0), (0, 1)]
-}
-
-test "a patch that wants two different characters in one cell isn't a match" {
-  expect corners("aba > xyz", unlocked("ab", wraps: true)) == []
-  expect corners("a a > x y", unlocked("aa", wraps: true)) == []
-  expect corners("aa aa > x? ?y", unlocked("a", wraps: true)) == []
-
-  // Drawing a character over itself is a write, and names go by the actual characters.
-  expect corners(each("aba > a?x", "aba > x?a"), unlocked("ab", wraps: true)) == []
-  expect corners(".G? > G?o", unlocked(".* .o", wraps: true)) == [(1, 0)]
 }

@@ -102,11 +102,11 @@ test "a match that runs over an edge wins its share of collisions" {
   expect counts.values().all(count => 350 <= count <= 450)
 }
 
-test "a patch that comes round onto its own cells is drawn in full" {
-  expect everywhere(each("aba > xyx", "aba > xy?", "aba > ?yx"), "ab", wraps: true) == ["xy"]
+test "a picture that would come round onto its own cells draws nothing" {
+  expect everywhere(each("aba > xyx", "aba > xy?", "aba > ?yx"), "ab", wraps: true) == ["ab"]
 }
 
-test "a patch that can't be drawn in full takes no chance from one that can" {
+test "a picture that's too wide takes no chance from one that isn't" {
   counts =
     outcomes(sketch_rule(each(Mode.once, Mode.everywhere), "aba > xyz, a > c"), "ab", wraps: true)
   expect counts.keys() == ["cb"]

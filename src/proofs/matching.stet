@@ -45,18 +45,6 @@ proof fn same_view_matches(pair: Pair, names: Names, one: Grid, other: Grid, a: 
       == filled_in(symbol, pair, names, other.cells, b.top, b.left)
   }
 
-  prove every row in 0..height, column in 0..width, down in 0..height, across in 0..width {
-    if other.cells.wrapped(b.top + row, b.left + column)
-        == other.cells.wrapped(b.top + down, b.left + across) {
-      one.cells.wrapped(a.top + row, a.left + column)
-        == one.cells.wrapped(a.top + down, a.left + across)
-    }
-  } by {
-    laps_meet_from_anywhere(b.top, a.top, row, down, one.cells.height())
-    laps_meet_from_anywhere(b.left, a.left, column, across, one.cells.width)
-  }
-
-  prove writes_agree(other.cells, pair, names, b.top, b.left)
   prove every row in 0..height, column in 0..width {
     fits(one, pair, names, a.top, a.left, row, column)
       == fits(other, pair, names, b.top, b.left, row, column)
@@ -84,14 +72,4 @@ proof fn steps_commute(from: Int, first: Int, second: Int, size: Int) {
 
   wrapping_early_is_harmless(from + first, second, size)
   wrapping_early_is_harmless(from + second, first, size)
-}
-
-proof fn laps_meet_from_anywhere(one: Int, other: Int, short: Int, long: Int, size: Int) {
-  require size > 0
-  claim if modulo(one + short, size) == modulo(one + long, size) {
-    modulo(other + short, size) == modulo(other + long, size)
-  }
-
-  wrapping_early_is_harmless(one + short, other - one, size)
-  wrapping_early_is_harmless(one + long, other - one, size)
 }
