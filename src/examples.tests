@@ -1,9 +1,12 @@
 import ./parse { parse }
 import ./picture { Picture }
 import ./run { Run }
+import ./sketches { sketch }
 
-fn Example.last_grid(self, seed: Int) -> Picture {
-  var run = Run(parse(@source()), seed)
+fn Example.last_grid(self, seed: Int) -> Picture { run_to_end(@source(), seed) }
+
+fn run_to_end(source: Str, seed: Int) -> Picture {
+  var run = Run(parse(source), seed)
   while run.advance() {}
   run.grid.cells
 }
@@ -36,6 +39,17 @@ test "no frame makes or loses a grain of sand" {
 }
 
 test "the path is a shortest one" { expect count(Example.path.last_grid(each(1..4)), '*') == 44 }
+
+// How the path example ends, once this is drawn in place of its grid.
+fn path_on(start: Picture, seed: Int) -> Picture {
+  source = Example.path.source()
+  rows = parse(source).grid.cells.lines().join("\n  ")
+  run_to_end(source.replace(rows, start.lines().join("\n  ")), seed)
+}
+
+test "the path comes in by the nearer of two doors" {
+  expect path_on(sketch("S.E. .##. ...."), each(1..9)) == sketch("S*E. .##. ....")
+}
 
 test "the frogs and toads swap sides" {
   expect Example.frogs.last_grid(each(1..4)).lines() == ["<<<<.>>>>"]
