@@ -1,3 +1,4 @@
+import random
 import ./parse { parse }
 import ./picture { Picture }
 import ./run { Run }
@@ -49,6 +50,65 @@ fn path_on(start: Picture, seed: Int) -> Picture {
 
 test "the path comes in by the nearer of two doors" {
   expect path_on(sketch("S.E. .##. ...."), each(1..9)) == sketch("S*E. .##. ....")
+}
+
+// The fewest cells between S and E, on a way over just this character.
+fn shortest_way(cells: Picture, floor: Char) -> Int? {
+  start = try cells.find('S')
+  var waiting = Deque<(Int, Int, Int)>(), seen = Set<(Int, Int)>()
+  waiting.push_back((start.row, start.column, 0))
+  while waiting.pop_front() is some((row, column, length)) {
+    for (down, across) in [
+      (row - 1, column),
+      (row + 1, column),
+      (row, column - 1),
+      (row, column + 1),
+    ] {
+      if not cells.has(down, across) or seen.has((down, across)) { continue }
+      seen.add((down, across))
+      if cells.at(down, across) == 'E' { return length }
+      if cells.at(down, across) == floor { waiting.push_back((down, across, length + 1)) }
+    }
+  }
+
+  none
+}
+
+fn expect_shortest_way(start: Picture, seed: Int) {
+  end = path_on(start, seed)
+  length = shortest_way(start, '.')
+  expect end.lines().map(line => line.replace("*", ".")) == start.lines()
+  expect count(end, '*') == (length else 0)
+  expect shortest_way(end, '*') == length
+}
+
+test "the path is a shortest way on any grid, and all else is as it was drawn" (seed: Int) {
+  var rng = random.new(seed)
+  (height, width, walls) = (1 + rng.below(8), 2 + rng.below(7), rng.below(5))
+  var symbols =
+    List.filled_by(height * width, _ => Char(if rng.below(10) < walls { '#' } else { '.' }))
+  symbols[0] = 'S'
+  symbols[1] = 'E'
+  rng.shuffle(edit symbols)
+  start = Picture.filled_by(height, width, (row, column) => symbols[row * width + column])
+  expect_shortest_way(start, seed)
+}
+
+test "the path copes with no walls, no way, ends that touch, and doors with the same count" {
+  start = sketch(
+    each(
+      "SE",
+      "S.E",
+      "S#E",
+      "SE ..",
+      "S.. ... ..E",
+      "S.#. .#.E",
+      "SE. .#. ...",
+      "S.E .#. .#. ...",
+      "S..E .##. .##. .##. ....",
+    )
+  )
+  expect_shortest_way(each(start, start.turned()), each(1..5))
 }
 
 test "the frogs and toads swap sides" {
