@@ -45,4 +45,5 @@ GUIDE.txt defines the language. Beyond it:
 - With `wrap`, each way that a pair faces has one patch for each cell that its top left corner can lie on. So `aa -> bb` has two patches on the grid `aa`, though they cover the same cells. A facing that's wider or taller than the grid has none, but it keeps its letter, and `rules` shows it.
 - A patch that runs over an edge counts as one in the legend, and its letters go on the cells that it covers, on both sides. `wrap` changes nothing in how `run` and `step` lay out the grid, or in what `rules` prints.
 - A slid grid has the same chances, but the same seed may choose other patches on it.
+- On any grid of dots and walls with one `S` and one `E`, the `path` example ends with `*` on the cells between them along one shortest way, and all else as it was drawn. If they touch side to side, or there's no way, the grid ends as it began.
 - Programs are UTF-8, with either kind of line ending, and are indented by spaces or tabs.

@@ -9,14 +9,17 @@ grid
   .###.#####..#########.###.
   .....#....................
 
-lock # S E
-
 color green #
 color cyan 1 2 3
-color red S E * a b c
+color red S E e * a b c
 
-; A wave spreads from S. It counts its steps 1, 2, 3, 1, 2, 3...
+; E becomes e when it's found, so that it's only found once.
+; If it's next to S, there's nothing to draw.
+rule next door: once, rotate
+  SE -> ?e
+
 repeat
+  ; A wave spreads from S, one step in each round. It counts 1, 2, 3, 1, 2, 3...
   rule spread: everywhere, rotate
     S. -> ?1
 
@@ -26,26 +29,27 @@ repeat
 
     3. -> ?1
 
-; A walker leaves by E's one door. It's a, b or c when it stands on 1, 2 or 3.
-rule set out: once, rotate
-  E1 -> ?a
+  ; The wave first touches E at the end of a shortest way, so a walker sets out
+  ; from there. It's a, b or c when it stands on 1, 2 or 3.
+  rule set out: once, rotate
+    E1 -> ea
 
-  E2 -> ?b
+    E2 -> eb
 
-  E3 -> ?c
+    E3 -> ec
 
-; Counting backward leads to S.
-repeat
-  first
-    rule arrive: once, rotate
-      aS -> *?
+  ; The wave waits while the walker counts backward, which leads to S.
+  repeat
+    first
+      rule arrive: once, rotate
+        aS -> *?
 
-    rule walk: once, rotate
-      a3 -> *c
+      rule walk: once, rotate
+        a3 -> *c
 
-      c2 -> *b
+        c2 -> *b
 
-      b1 -> *a
+        b1 -> *a
 
 rule tidy up: everywhere
   1 -> .
@@ -53,3 +57,5 @@ rule tidy up: everywhere
   2 -> .
 
   3 -> .
+
+  e -> E

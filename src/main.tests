@@ -672,11 +672,12 @@ test "rules lists every rule in the order that they're written" with scenarios {
   with_tool(() => {
     write_file("path", run_command("example path").stdout)
     expect run_command("rules path").stdout.lines().filter(line => line.has(':')) == [
+      "next door: once, 4 different pairs",
       "spread: everywhere, 16 different pairs",
       "set out: once, 12 different pairs",
       "arrive: once, 4 different pairs",
       "walk: once, 12 different pairs",
-      "tidy up: everywhere, 3 different pairs",
+      "tidy up: everywhere, 4 different pairs",
     ]
 
     write_file("one", "grid\n a\nrule only : once\n a -> b")
