@@ -601,6 +601,15 @@ test "a heading can be switched off with its pictures, or above a rule's first r
   with_tool(() => expect_prints("run a.txt --last", source, ".o.*\n...o\n"))
 }
 
+test "a blank line between the rows of a grid or a lock is a mistake" with scenarios {
+  (source, line) = each(
+    ("grid\n  o\n   \n  .\nrule fall: once\n  o -> .\n  .    o\n", 3),
+    ("grid\n  o.\n  ..\nlock\n  ..\n\n\n  .x\nrule walk: once\n  o. -> .o\n", 6),
+  )
+  message = "this line is blank, but it's between the rows of a picture. Remove it, or draw empty cells as '.'"
+  with_tool(() => expect_refused(source, line, message))
+}
+
 test "a reader that goes away ends the tool with 141" with scenarios {
   with_tool(() => {
     process = start_command("run drop")
