@@ -483,6 +483,52 @@ test "a comment after a row is never a heading" {
   expect parse("grid\n a ;lock\n b ;rule r: once\n c").grid.cells == sketch("a b c")
 }
 
+table Blank | text: Str {
+  empty     | ""
+  spaces    | "   "
+  tabs      | "\t \t"
+  no_break  | "  \u{a0}"
+}
+
+type Filler = blank(Blank) | comment(Comment)
+
+fn Filler.text(self) -> Text {
+  match self {
+    :blank(blank) => blank.text
+    :comment(comment) => comment.text()
+  }
+}
+
+test "a grid or a lock keeps every row, or is refused at what's between them" (
+  gaps: [List<Filler>; 4],
+  is_lock: Bool,
+) {
+  var lines: List<Text> = if is_lock { ["grid", " ab", " cd", " ef", "lock"] } else { ["grid"] }
+  var headings = List<Int>(), blanks = List<Int>()
+  for at, next in [" x.", " ..", " .x", "wrap"] {
+    for filler in gaps[at] {
+      lines.push(filler.text())
+      if at is 0 | 3 { continue }  // It's above the first row, or below the last.
+
+      match filler {
+        :blank(_) => blanks.push(lines.size)
+        :comment(comment) => if comment.remark.is_heading { headings.push(lines.size) }
+      }
+    }
+
+    lines.push(next)
+  }
+
+  for line in headings + blanks {
+    words = if headings.has(line) { "Comment out its pictures too" } else { "Remove it, or draw" }
+    expect_mistake(lines.join("\n"), line, words)
+    lines[line - 1] = ";"
+  }
+
+  start = parse(lines.join("\n")).grid
+  expect (if is_lock { start.locks.value } else { start.cells }) == sketch("x. .. .x")
+}
+
 const sample_with_names = """
   let G H = o *
   grid
