@@ -376,10 +376,18 @@ fn read_with_line(at: Int, text: Str) -> Reading {
   :accepted(parse(lines.join("\n")) catch mistake { return :refused(mistake) })
 }
 
+fn would_be_heading(note: Str) -> Bool {
+  line = note.trim_start_chars(ascii_set("; \t"))
+  if line.cut(';').0.trim() is "grid" | "lock" { return true }
+  program = parse("grid\n a\n{line}\n a -> b") catch _ { return false }
+  program.rules().size == 1
+}
+
 test "a semicolon anywhere begins a comment, unless it would cut a row short" (note: Text) {
   expect read_with_line(0, "grid") is :accepted(_)
 
   rest = note.replace("\n", ";")
+  plain_comment = if would_be_heading(rest) { ";lock" } else { ";" }
   for at, (line, is_row) in line_kinds {
     var kept = ""
     for symbol in line.chars {
@@ -391,7 +399,7 @@ test "a semicolon anywhere begins a comment, unless it would cut a row short" (n
           and mistake.message.contains("semicolon")
       } else {
         // A line that's all comment isn't a blank line, which would end a pair.
-        expect reading == read_with_line(at, if kept.is_blank() { ";" } else { kept })
+        expect reading == read_with_line(at, if kept.is_blank() { plain_comment } else { kept })
       }
     }
   }
