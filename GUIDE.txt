@@ -28,7 +28,8 @@ Now try these:
 
 Lines that are indented belong to the line above them. Pictures can use any
 character that's one cell wide, except a space and a semicolon. A dot isn't
-special. It just looks empty.
+special. It just looks empty. Draw an empty row as dots too, since a blank line
+between the rows of a grid or a lock is a mistake.
 
 A semicolon (;) begins a comment. After a row of a picture, it needs a space or
 a tab before it. A line that begins with a semicolon is all comment, even if

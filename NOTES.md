@@ -14,7 +14,7 @@
 11. A program without `let` gives the same frames as it did before there were names, for every seed, and as quickly.
 12. With `wrap`, no place is special. If I slide the grid and its locks round by any number of rows and columns, the same patches match, slid with it, and each has the same chance.
 13. A program without `wrap` gives the same frames as it did before edges could join, for every seed, and as quickly.
-14. A switched-off heading never hands its pictures to the pictures above it.
+14. A switched-off heading never hands its pictures to the pictures above it, and a blank row never drops out of a grid or a lock.
 15. A patch never covers the same cell twice.
 
 ## Other rules
@@ -34,6 +34,7 @@ GUIDE.txt defines the language. Beyond it:
 - A rule's row of just two words lacks its after picture if the second is `->`, or else its before picture if the first is. The top such row is reported, even if spaces in the picture's place put it out of line with the other rows.
 - Only a line's first `;` counts. One that touches a picture's row is reported ahead of that row's width or its missing picture.
 - A switched-off heading may have its own comment after it, as in `;lock ; the walls`. The top one between a picture's rows is reported, ahead of what's wrong with the rows, even if they don't line up.
+- The top blank line between the rows of a grid or a lock is reported after any switched-off heading there, and ahead of what's wrong with the rows. A line of other kinds of space, such as no-break ones, is blank too.
 - The starting grid can't contain `?`. Locking a character that isn't in it is a mistake, and so is locking a name that has none of its characters in it.
 - A character that's given two colors gets the later one, whether directly or through a name.
 - A `let` goes outside any group, has nothing under it, and holds for the whole program. Its names and listed characters are each one character that a picture can hold, other than `?`, and a name can't be `=`. A list has at least one character, and they needn't be in the grid. Any other form is a mistake at its line.

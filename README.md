@@ -29,7 +29,7 @@ It exits with 1 for a mistake in a program, and with 2 for a wrong command line,
 - In a rule, a picture's row can be exactly `->` only on the arrow's row, as in `-> -> <-`. On any other row it's taken for an arrow with a picture missing.
 - A line that begins with `;`, after any indentation, is a comment, even between a picture's rows. So a row that begins with one is left out, with no warning.
 - A comment line is a *switched-off heading* if, without its leading semicolons, spaces and tabs, it would be a correct `rule` line, or a bare `grid` or `lock`. One that lies anywhere between two picture rows of the same grid, lock or rule is a mistake, even if it was meant as a note or its own pictures are commented out too.
-- A `wrap` that's indented under `grid` is a row of its picture, so in a grid four cells wide it's accepted, and joins no edges.
+- A `wrap` that's indented under `grid` is a row of its picture. So in a grid four cells wide, with no blank line between it and the other rows, it's accepted, and joins no edges.
 - Each frame searches the whole grid. That's instant for a grid that fits on a screen. A whole maze of 101 by 101 takes about 2 seconds, and one of 201 by 201 about 30.
 
 ## What's proved

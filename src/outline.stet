@@ -11,7 +11,7 @@ pub data Block {
   line: Int,
   text: Text,
   indent: Text = "",
-  follows_blank: Bool = false,
+  blank_above: Int? = none,  // The first blank line since the last line of code.
   // The comment lines since the last line of code, each as it would read if it were switched on.
   comments_above: List<Block> = [],
   touches_comment: Bool = false,  // It had a comment with no space or tab before it.
@@ -53,12 +53,12 @@ pub fn read_blocks(source: Str) -> List<Block> {
 }
 
 fn read_lines(source: Str) -> Deque<Block> {
-  var lines = Deque<Block>(), follows_blank = false, comments = List<Block>()
+  var lines = Deque<Block>(), blank_above: Int? = none, comments = List<Block>()
   for index, whole in source.lines() {
     line = index + 1
     (code, comment) = whole.cut(';')
     if whole.is_blank() {
-      follows_blank = true
+      if blank_above is none { blank_above = line }
       continue
     }
 
@@ -72,7 +72,7 @@ fn read_lines(source: Str) -> Deque<Block> {
       line,
       indent: code[..code.size - code.trim_start().size],
       text: single_spaced(code),
-      follows_blank,
+      blank_above: blank_above.take(),
       comments_above: replace(edit comments, []),
       touches_comment: comment is not none and not (code.ends_with(" ") or code.ends_with("\t")),
     }
@@ -84,7 +84,6 @@ fn read_lines(source: Str) -> Deque<Block> {
     }
 
     lines.push_back(block)
-    follows_blank = false
   }
 
   lines

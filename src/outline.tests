@@ -11,8 +11,8 @@ test "lines nest by spaces or by tabs" {
 test "a comment is dropped, and doesn't count as a blank line" {
   blocks = read_blocks("a ; note\n   ; note\nb\n\n; note\nc")
   expect shape(blocks) == "a() b() c()"
-  expect blocks.map(block => (block.line, block.follows_blank))
-    == [(1, false), (3, false), (6, true)]
+  expect blocks.map(block => (block.line, block.blank_above))
+    == [(1, none), (3, none), (6, some(4))]
 }
 
 test "a line has to line up with an earlier one" {

@@ -158,6 +158,16 @@ fn expect_unbroken(heading: Block, rows: [Block]) {
       message: "this heading is switched off, but line {row.line} isn't, and would join the pictures above. Comment out its pictures too, or remove the heading",
     }
   }
+
+  if keyword(heading) == "rule" { return }  // There, a blank line begins another pair.
+
+  for row in rows[1..] {
+    line = row.blank_above else continue
+    fail Mistake {
+      line,
+      message: "this line is blank, but it's between the rows of a picture. Remove it, or draw empty cells as '.'",
+    }
+  }
 }
 
 // It's a correct line, of a kind that has pictures under it.
@@ -459,7 +469,7 @@ fn parse_rule_line(block: Block) -> RuleLine {
 fn parse_drawings(lines: [Block], names: Names) -> List<Drawing> {
   var drawings = List<Drawing>(), from = 0
   for to in 1..=lines.size {
-    if to == lines.size or lines[to].follows_blank {
+    if to == lines.size or lines[to].blank_above is not none {
       drawings.push(parse_drawing(lines[from..to], names))
       from = to
     }
