@@ -560,6 +560,13 @@ test "a wrap with more words, or a second one, is a mistake at its line" with sc
   })
 }
 
+test "a wrap in a rule, with the pair under it, is a mistake at its own line" with scenarios {
+  message = "'wrap' can't be inside a rule. Move it to the left edge. If it's a picture's row, draw the other picture beside it"
+  with_tool(
+    () => expect_refused("grid\n  ..o\nrule walk: once\n  wrap\n    o. -> .o\n", 4, message)
+  )
+}
+
 test "rules prints nothing new for wrap" with scenarios {
   with_tool(() => expect_prints("rules a.txt", "{drop}\nwrap", run_command("rules drop").stdout))
 }
