@@ -249,6 +249,45 @@ test "mistakes in a wrap" {
   expect_mistake("wrap|grid| a|wrap|wrap", 4, "this is the second")
 }
 
+// Each is further in than a rule that's at the left edge, or that's indented by two spaces.
+table Depth | indent: Str {
+  shallow   | "   "
+  usual     | "    "
+  deep      | "      "
+  mixed     | "  \t"
+  tabs      | "\t\t"
+}
+
+test "a wrap or a let in a rule is blamed, however it and the rows are indented" (
+  above: List<Depth>,
+  own: Depth,
+  below: List<Depth>,
+  is_in_group: Bool,
+) {
+  misplaced = each("wrap", "wrap ; round", "let G = o")
+  var lines: List<Text> = ["grid", " o."]
+  lines += if is_in_group { ["repeat", "  rule r: once"] } else { ["rule r: once"] }
+  for depth in above { lines += ["{depth.indent}o. -> .o", ""] }
+  lines.push("{own.indent}{misplaced}")
+  line = lines.size
+  for depth in below { lines += ["{depth.indent}o. -> .o", ""] }
+  expect_mistake(lines.join("\n"), line, "can't be inside a rule. Move it to the left edge")
+}
+
+test "a wrap that cuts a rule off from its pictures is blamed, though it's no further in" {
+  words = "Move it to the left edge"
+  expect_mistake("grid| o.|repeat|  rule r: once|{each("", " ", "  ")}wrap|    o. -> .o", 5, words)
+  expect_mistake("grid| o.|rule r: once|wrap|  o. -> .o", 4, words)
+}
+
+test "a wrap after a rule isn't blamed for the rule's rows" {
+  after = each("wrap", "grid| wrap")
+  expect_mistake("rule r: once|   o -> .| . o|{after}", 3, "doesn't line up")
+  expect_mistake("rule r: once| o -> .|   . o|{after}", 3, "have to line up")
+  expect_mistake("rule r: once|{after}", 1, "needs a picture")
+  expect_mistake(" rule r: once|  o -> .|{after}", 3, "doesn't line up")
+}
+
 test "a picture's row that spells wrap joins no edges" {
   program = parse("grid\n wrap\nrule wrap: once\n wrap -> warp\n wrap    wrap")
   expect program.rules()[0].variants[0].pair == sketch_pair("wrap wrap > warp wrap")
