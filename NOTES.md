@@ -43,6 +43,7 @@ GUIDE.txt defines the language. Beyond it:
 - A name in an after picture that isn't in its before picture is reported at the top such row. A name in the starting grid is reported at its `let`, one that's given twice at the later `let`, and one in a list at the `let` that lists it.
 - The `let` lines are read first, so a mistake in one is reported ahead of one in a grid, a lock, a color or a rule. A name in the starting grid is only noticed once the grid is read.
 - A `wrap` with more words after it, with lines under it, or inside a group or a rule is a mistake at its line, and so is a second `wrap`. A picture's row may still spell `wrap`.
+- A `wrap` or a `let` inside a rule is reported at its own line, however it and the rule's rows are indented. So is a `wrap` that comes between a rule and its rows, even at the left edge.
 - With `wrap`, each way that a pair faces has one patch for each cell that its top left corner can lie on. So `aa -> bb` has two patches on the grid `aa`, though they cover the same cells. A facing that's wider or taller than the grid has none, but it keeps its letter, and `rules` shows it.
 - A patch that runs over an edge counts as one in the legend, and its letters go on the cells that it covers, on both sides. `wrap` changes nothing in how `run` and `step` lay out the grid, or in what `rules` prints.
 - A slid grid has the same chances, but the same seed may choose other patches on it.

@@ -20,6 +20,9 @@ pub data Block {
 
 pub fn Block.mistake(self, message: Str) -> Mistake { Mistake { line: @line, message } }
 
+// Where tabs and spaces differ, there's no telling, so that counts as further in.
+pub fn Block.is_further_in(self, other: Block) -> Bool { not other.indent.starts_with(@indent) }
+
 // The lines under this one at any depth, from the top down, with nothing left under them.
 pub fn Block.lines_under(self) -> List<Block> {
   var lines = List<Block>()
@@ -37,7 +40,7 @@ pub data Stray { line: Int, above: List<Block>, rest: List<Block> }
 
 // All the lines that were meant to be under a block that this one cut short.
 pub fn Stray.lines_under(self, block: Block) -> List<Block> {
-  end = @rest.find_where(line => block.indent.starts_with(line.indent)) else @rest.size
+  end = @rest.find_where(line => not line.is_further_in(block)) else @rest.size
   block.lines_under() + @rest[..end]
 }
 

@@ -48,9 +48,10 @@ pub fn parse(source: Str) -> Program {
   var colors = List<Coloring>(), wraps = false
   blocks = outline.read_blocks(source) catch Stray(stray) {
     if trailing_heading(stray.above) is some(heading) {
-      explain_crooked(heading, stray.lines_under(heading), heading.children)
+      explain_crooked(heading, stray.lines_under(heading), heading.children.size)
     }
 
+    if stray.rest is [line, next, ..] { expect_rule_not_split(stray.above, line, next) }
     fail Mistake {
       line: stray.line,
       message: "this line doesn't line up with the ones above it. Check the spaces and tabs at its start",
@@ -58,6 +59,7 @@ pub fn parse(source: Str) -> Program {
   }
 
   names = lets.parse_lets(blocks.filter(block => keyword(block) == "let"))
+  expect_no_split_rules(blocks)
   for at, block in blocks {
     invariant lock_blocks == blocks[..at].filter(each => keyword(each) == "lock")
     invariant wraps == blocks[..at].any(each => keyword(each) == "wrap")
@@ -114,6 +116,24 @@ fn expect_wrap_alone(block: Block) {
   }
 }
 
+// A `wrap` that's no further in than a rule ends it, and takes the rows that come next.
+fn expect_rule_not_split(above: [Block], line: Block, next: Block) {
+  if line.text != "wrap" or keywords.has(keyword(next)) { return }
+
+  heading = trailing_heading(above) else return
+  if keyword(heading) == "rule" and next.is_further_in(heading) {
+    fail line.mistake(
+      "'wrap' can't come between a rule and its pictures. Move it to the left edge, at the top of the program"
+    )
+  }
+}
+
+fn expect_no_split_rules(blocks: [Block]) {
+  for at, block in blocks {
+    if block.children.first() is some(next) { expect_rule_not_split(blocks[..at], block, next) }
+  }
+}
+
 // The rows of a picture, which are the lines under this one.
 fn rows_under(block: Block) -> [Block] {
   if block.children.is_empty() {
@@ -122,8 +142,7 @@ fn rows_under(block: Block) -> [Block] {
 
   for at, row in block.children {
     if row.children.first() is some(crooked) {
-      lines = block.lines_under()
-      explain_crooked(block, lines, lines[..at + 2])
+      explain_crooked(block, block.lines_under(), at + 2)
       fail crooked.mistake(
         "the rows of a picture have to line up. Draw an empty cell as '.', and not as a space"
       )
@@ -135,15 +154,18 @@ fn rows_under(block: Block) -> [Block] {
 }
 
 // The lines under this heading don't all line up. This fails if another mistake may be why.
-// `top_rows` are those down to where they first go crooked.
-fn explain_crooked(heading: Block, lines: [Block], top_rows: [Block]) {
+// `top_rows` counts those down to where they first go crooked.
+fn explain_crooked(heading: Block, lines: [Block], top_rows: Int) {
   // A line that begins with a keyword was more likely indented by mistake than drawn as a row.
   end = lines.find_where(line => keywords.has(keyword(line))) else lines.size
   expect_unbroken(heading, lines[..end])
   if keyword(heading) != "rule" { return }
 
-  // Drawing a before picture as spaces indents its row.
-  for row in top_rows { expect_both_pictures(row) }
+  for at, line in lines {
+    // Drawing a before picture as spaces indents its row.
+    if at < top_rows { expect_both_pictures(line) }
+    expect_no_wrap_or_let(line)
+  }
 }
 
 // Looks at the lines that lie between the rows of a grid, a lock or a rule.
@@ -398,6 +420,7 @@ fn parse_group(block: Block, kind: GroupKind, names: Names) -> Step {
     fail block.mistake("'{keyword(block)}' needs rules or groups under it, indented")
   }
 
+  expect_no_split_rules(block.children)
   var steps = List<Step>()
   for child in block.children { steps.push(parse_step(child, names)) }
   :group(Frozen.of(Group { kind, steps }))
