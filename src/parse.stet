@@ -440,15 +440,18 @@ spec fn says(block: Block, word: Str) -> Bool {
     and options.replace(",", " ").words().list().has(word)
 }
 
+spec fn gives_options(block: Block, mode: Mode, symmetry: Symmetry) -> Bool {
+  symmetry.rotates == says(block, "rotate")
+    and symmetry.mirrors == says(block, "mirror")
+    and (mode == :once) == says(block, "once")
+    and (mode == :everywhere) == says(block, "everywhere")
+}
+
 fn parse_rule(block: Block, names: Names) -> Rule {
   // A rule turns just when it says `rotate`, and mirrors just when it says `mirror`.
   claim if succeeds {
     any Rule.new(_, mode, symmetry, _, _) returned made {
-      made == result
-        and symmetry.rotates == says(block, "rotate")
-        and symmetry.mirrors == says(block, "mirror")
-        and (mode == :once) == says(block, "once")
-        and (mode == :everywhere) == says(block, "everywhere")
+      made == result and gives_options(block, mode, symmetry)
     }
   }
 
@@ -459,6 +462,8 @@ fn parse_rule(block: Block, names: Names) -> Rule {
 type RuleLine { name: Text, mode: Mode, symmetry: Symmetry }
 
 fn parse_rule_line(block: Block) -> RuleLine {
+  claim if succeeds { gives_options(block, result.mode, result.symmetry) }
+
   (name, options) = (after_keyword(block) else "").cut(':')
   if name.is_blank() or options is not some(words) {
     fail block.mistake("a rule begins with a name and a colon, as in 'rule fall: once'")
