@@ -53,7 +53,8 @@ Each time a rule changes the grid, you get a new frame:
 
 The new grid is on the left, and its marks are on the right. A capital letter
 is a cell that changed. A small letter is a cell of a patch that stayed as it
-was. The lines underneath say which rule each letter is, and how it faced.
+was. A cell that's ? in both pictures (see below) gets no letter from its patch.
+The lines underneath say which rule each letter is, and how it faced.
 
 
 RULES

@@ -11,9 +11,9 @@
 8. An arrow with a picture on just one side is never taken for a picture, and I'm told which side is missing.
 9. A comment never cuts a row of my picture short unless I put a space or a tab before it.
 10. A name stands for one character throughout a replacement, always one that its `let` allows, and never appears in my grid.
-11. A program without `let` gives the same frames as it did before there were names, for every seed, and as quickly.
+11. A program without `let` gives the same frames as it did before there were names, for every seed, except where rule 14 refuses it. It's as quick, but for the time that rule 13 allows.
 12. With `wrap`, no place is special. If I slide the grid and its locks round by any number of rows and columns, the same patches match, slid with it, and each has the same chance.
-13. A program without `wrap` gives the same frames as it did before edges could join, for every seed, and as quickly.
+13. A program without `wrap` gives the same frames as it did before edges could join, for every seed, except where rule 14 refuses it. I accept the time that joining edges added to such programs, which was 4% to 32%, and they get no slower than that.
 14. A switched-off heading never hands its pictures to the pictures above it, and a blank row never drops out of a grid or a lock.
 15. A patch never covers the same cell twice.
 

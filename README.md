@@ -23,7 +23,7 @@ Build it with `stet build -o tmp/pictures`, and put tmp/pictures on your PATH. T
     pictures run maze.txt --seed 7 --last    # prints only the last grid
     pictures rules maze.txt                  # shows each different rotation
 
-It exits with 1 for a mistake in a program, and with 2 for a wrong command line, a file that it can't read, or `step` when its input or its output isn't a terminal.
+It exits with 1 for a mistake in a program, and with 2 for a wrong command line, a file that it can't read, or `step` when its input or its output isn't a terminal. It exits with 101 if its output can't be written, as on a full disk, and quietly with 141 if the reader goes away, as after `| head`.
 
 ## Limits
 - In a rule, a picture's row can be exactly `->` only on the arrow's row, as in `-> -> <-`. On any other row it's taken for an arrow with a picture missing.

@@ -31,5 +31,11 @@ expect_text out 'Frame 20: wander'
 expect_exit 2 "$PROGRAM" run missing
 expect_text err 'no such file or folder'
 
+# Writing to this device fails as it does on a full disk.
+if [ -c /dev/full ]; then
+  expect_exit 101 sh -c '"$PROGRAM" run walk > /dev/full'
+  expect_text err "couldn't write"
+fi
+
 expect_exit 0 "$PROGRAM" --help
 expect_text out usage
