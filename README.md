@@ -75,10 +75,12 @@ The proofs are about code that runs to its end, so they don't rule out a crash o
 Besides the jobs named above:
 - Reading the grid's picture, rules' names, how groups nest, their counts, colors (with or without names), and the messages for mistakes. Generated trees of rules and groups are written out and read back.
 - That a comment never cuts a picture's row short unless there's a space or a tab before it. A semicolon is tried after each character of every kind of line.
+- That a switched-off heading never hands its pictures to those above it, and that a blank row never drops out of a grid or a lock. Generated comments are put under every kind of line, and mixed with blank lines around a picture's rows.
+- That the `path` example finds a shortest way on any grid. It's compared with a plain search, on generated grids of up to 8 by 8.
 - That `step` refuses to start without a keyboard or a screen, and leaves the terminal as it was.
 - Whole runs of nested `repeat`, `first` and `random`, which are compared with a simple model. That `random` chooses evenly is counted over many seeds.
 - Whole rules with names, with and without `wrap`, from their text to the grid that they leave, which are compared with a model that spells out every plain pair, tries every renaming and walks round the edges a cell at a time. A Game of Life glider is flown over a corner and back to its start.
-- That a program without `let` gives the frames that it gave before there were names. The five older examples are checked for three seeds. Those and `layers` also check that a program without `wrap` gives the frames that it did. Speed is only measured by hand.
+- That a program without `let` gives the frames that it gave before there were names. The five older examples are checked for three seeds, with a saved copy of the `path` of that time. Those and `layers` also check that a program without `wrap` gives the frames that it did. Speed is only measured by hand.
 - Laying out the printed frames and the stepping screen. The two are compared with each other for several seeds.
 
 ## What's checked as it runs
