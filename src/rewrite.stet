@@ -136,8 +136,6 @@ pub proof fn name_keeps_its_character(
             or after.cells.at_wrapped(down, across) == found)
       }
   }
-
-  unfold is_application(rule, patches, before, after)
 }
 
 // No rule ever puts a name in the grid.

@@ -40,11 +40,6 @@ proof fn same_view_matches(pair: Pair, names: Names, one: Grid, other: Grid, a: 
   claim is_match(other, pair, names, b.top, b.left)
 
   (height, width) = (pair.before.height(), pair.before.width)
-  prove every symbol: Char {
-    filled_in(symbol, pair, names, one.cells, a.top, a.left)
-      == filled_in(symbol, pair, names, other.cells, b.top, b.left)
-  }
-
   prove every row in 0..height, column in 0..width {
     fits(one, pair, names, a.top, a.left, row, column)
       == fits(other, pair, names, b.top, b.left, row, column)
