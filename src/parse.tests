@@ -1,5 +1,18 @@
 import ./sketches { sketch, sketch_pair }
 
+type Reading = accepted(Program) | refused(Mistake)
+
+fn reading(source: Str) -> Reading {
+  :accepted(parse(source) catch mistake { return :refused(mistake) })
+}
+
+// The program is refused at this line, with a message that has these words in it.
+fn expect_mistake(source: Str, line: Int, words: Str) {
+  :refused(mistake) = reading(source) else panic("the mistake wasn't noticed")
+  expect mistake.line == line
+  expect mistake.message.contains(words)
+}
+
 const sample = """
   grid
     #ñ.
@@ -131,32 +144,21 @@ test "a lock's picture has no names in it" {
   expect parse("grid\n ab\nlet x = b\nlet . = a\nlock\n x.").grid.locks.value == sketch("x.")
 }
 
-// A bar stands for the end of a line.
-fn expect_mistake(source: Str, line: Int, words: Str) {
-  _ = parse(source.replace("|", "\n")) catch mistake {
-    expect mistake.line == line
-    expect mistake.message.contains(words)
-    return
-  }
-
-  panic("the mistake wasn't noticed")
-}
-
 test "mistakes in a grid or its locks" {
   expect_mistake("", 1, "no grid")
-  expect_mistake("grid|ab", 1, "needs a picture")
-  expect_mistake("grid 3| a", 1, "line of its own")
-  expect_mistake("grid| a|grid| b", 3, "only one grid")
-  expect_mistake("grid| ab| c", 3, "1 wide, but the top row of its picture is 2")
-  expect_mistake("grid| ab|  c", 3, "line up")
-  expect_mistake("grid| a b", 2, "spaces")
-  expect_mistake("grid| a?", 2, "only for rules")
-  expect_mistake("grid| 🦙", 2, "one cell wide")
-  expect_mistake("grid| a|lock b", 3, "no 'b'")
-  expect_mistake("grid| a|lock a G|let G = {each("b c", "not a")}", 3, "characters of 'G'")
-  expect_mistake("grid| a|lock a| x", 3, "not both")
-  expect_mistake("grid| a|lock| a", 4, "'x' for a locked cell")
-  expect_mistake("grid| a|lock| xx", 3, "the grid is 1 wide and 1 tall")
+  expect_mistake("grid\nab", 1, "needs a picture")
+  expect_mistake("grid 3\n a", 1, "line of its own")
+  expect_mistake("grid\n a\ngrid\n b", 3, "only one grid")
+  expect_mistake("grid\n ab\n c", 3, "1 wide, but the top row of its picture is 2")
+  expect_mistake("grid\n ab\n  c", 3, "line up")
+  expect_mistake("grid\n a b", 2, "spaces")
+  expect_mistake("grid\n a?", 2, "only for rules")
+  expect_mistake("grid\n 🦙", 2, "one cell wide")
+  expect_mistake("grid\n a\nlock b", 3, "no 'b'")
+  expect_mistake("grid\n a\nlock a G\nlet G = {each("b c", "not a")}", 3, "characters of 'G'")
+  expect_mistake("grid\n a\nlock a\n x", 3, "not both")
+  expect_mistake("grid\n a\nlock\n a", 4, "'x' for a locked cell")
+  expect_mistake("grid\n a\nlock\n xx", 3, "the grid is 1 wide and 1 tall")
 }
 
 // Those of these characters that the name stands for.
@@ -201,14 +203,14 @@ test "any other form of let is a mistake" {
     ("let G = {each("", "not ")}o ?", "'?' can't be"),
     ("let 🦙 = o", "one cell wide"),
     ("let G = 🦙", "one cell wide"),
-    ("let G = o| *", "nothing under it"),
+    ("let G = o\n *", "nothing under it"),
   )
-  expect_mistake("grid| o|{line}", 3, words)
+  expect_mistake("grid\n o\n{line}", 3, words)
 }
 
 test "let goes outside any group or rule" {
-  expect_mistake("grid| o|repeat| let G = o", 4, "'let' can't be inside a group")
-  expect_mistake("grid| o|rule r: once| let G = o| G -> .", 4, "'let' can't be inside a rule")
+  expect_mistake("grid\n o\nrepeat\n let G = o", 4, "'let' can't be inside a group")
+  expect_mistake("grid\n o\nrule r: once\n let G = o\n G -> .", 4, "'let' can't be inside a rule")
 }
 
 test "a picture's row can spell let" {
@@ -217,21 +219,29 @@ test "a picture's row can spell let" {
 }
 
 test "a name can't be given twice, be in a list or be in the grid" {
-  expect_mistake("let G = o|grid| o|let H G = o", 4, "'G' was already given on line 1")
-  expect_mistake("grid| o|let G G = o", 3, "'G' was already given on line 3")
-  expect_mistake("grid| o|let G = o|let M = {each("G #", "not G", "M")}", 4, "can't be in a list")
-  expect_mistake("grid| o|let M = G #|let G = o", 3, "'G' is a name")
-  expect_mistake("grid| oo| HG|let T = o|let G = o|let H = o", 5, "'G' is in the starting grid")
+  expect_mistake("let G = o\ngrid\n o\nlet H G = o", 4, "'G' was already given on line 1")
+  expect_mistake("grid\n o\nlet G G = o", 3, "'G' was already given on line 3")
+  expect_mistake(
+    "grid\n o\nlet G = o\nlet M = {each("G #", "not G", "M")}",
+    4,
+    "can't be in a list",
+  )
+  expect_mistake("grid\n o\nlet M = G #\nlet G = o", 3, "'G' is a name")
+  expect_mistake(
+    "grid\n oo\n HG\nlet T = o\nlet G = o\nlet H = o",
+    5,
+    "'G' is in the starting grid",
+  )
 }
 
 test "a name in an after picture has to be in the same pair's before picture" {
-  expect_mistake("let G H = o|rule r: once| G -> .| . G| . H| . H", 5, "the name 'H' isn't")
-  expect_mistake("let G = o|rule r: once| G -> .|| o -> G", 5, "the name 'G' isn't")
-  expect_mistake("first| rule r: once|  ? -> X|let X = any", 3, "the name 'X' isn't")
+  expect_mistake("let G H = o\nrule r: once\n G -> .\n . G\n . H\n . H", 5, "the name 'H' isn't")
+  expect_mistake("let G = o\nrule r: once\n G -> .\n\n o -> G", 5, "the name 'G' isn't")
+  expect_mistake("first\n rule r: once\n  ? -> X\nlet X = any", 3, "the name 'X' isn't")
 }
 
 test "a mistake in a let is reported ahead of others" {
-  expect_mistake("grid| o|rule r: sometimes|let G", 4, "names and then '='")
+  expect_mistake("grid\n o\nrule r: sometimes\nlet G", 4, "names and then '='")
 }
 
 test "wrap holds for the whole program, wherever it is" {
@@ -242,11 +252,15 @@ test "wrap holds for the whole program, wherever it is" {
 }
 
 test "mistakes in a wrap" {
-  expect_mistake("grid| a|wrap {each("sideways", "wrap", "-> warp")}", 3, "Take out the words")
-  expect_mistake("grid| a|wrap| {each("wrap", "rule r: once|  a -> b")}", 3, "don't indent")
-  expect_mistake("grid| a|{each("repeat", "first", "random")}| wrap", 4, "Move it to the left edge")
-  expect_mistake("grid| a|repeat| rule r: once|  a -> b|  wrap", 6, "Move it to the left edge")
-  expect_mistake("wrap|grid| a|wrap|wrap", 4, "this is the second")
+  expect_mistake("grid\n a\nwrap {each("sideways", "wrap", "-> warp")}", 3, "Take out the words")
+  expect_mistake("grid\n a\nwrap\n {each("wrap", "rule r: once\n  a -> b")}", 3, "don't indent")
+  expect_mistake(
+    "grid\n a\n{each("repeat", "first", "random")}\n wrap",
+    4,
+    "Move it to the left edge",
+  )
+  expect_mistake("grid\n a\nrepeat\n rule r: once\n  a -> b\n  wrap", 6, "Move it to the left edge")
+  expect_mistake("wrap\ngrid\n a\nwrap\nwrap", 4, "this is the second")
 }
 
 // Each is further in than a rule that's at the left edge, or that's indented by two spaces.
@@ -276,16 +290,20 @@ test "a wrap or a let in a rule is blamed, however it and the rows are indented"
 
 test "a wrap that cuts a rule off from its pictures is blamed, though it's no further in" {
   words = "Move it to the left edge"
-  expect_mistake("grid| o.|repeat|  rule r: once|{each("", " ", "  ")}wrap|    o. -> .o", 5, words)
-  expect_mistake("grid| o.|rule r: once|wrap|  o. -> .o", 4, words)
+  expect_mistake(
+    "grid\n o.\nrepeat\n  rule r: once\n{each("", " ", "  ")}wrap\n    o. -> .o",
+    5,
+    words,
+  )
+  expect_mistake("grid\n o.\nrule r: once\nwrap\n  o. -> .o", 4, words)
 }
 
 test "a wrap after a rule isn't blamed for the rule's rows" {
-  after = each("wrap", "grid| wrap")
-  expect_mistake("rule r: once|   o -> .| . o|{after}", 3, "doesn't line up")
-  expect_mistake("rule r: once| o -> .|   . o|{after}", 3, "have to line up")
-  expect_mistake("rule r: once|{after}", 1, "needs a picture")
-  expect_mistake(" rule r: once|  o -> .|{after}", 3, "doesn't line up")
+  after = each("wrap", "grid\n wrap")
+  expect_mistake("rule r: once\n   o -> .\n . o\n{after}", 3, "doesn't line up")
+  expect_mistake("rule r: once\n o -> .\n   . o\n{after}", 3, "have to line up")
+  expect_mistake("rule r: once\n{after}", 1, "needs a picture")
+  expect_mistake(" rule r: once\n  o -> .\n{after}", 3, "doesn't line up")
 }
 
 test "a picture's row that spells wrap joins no edges" {
@@ -295,7 +313,7 @@ test "a picture's row that spells wrap joins no edges" {
 }
 
 test "mistakes in a color" {
-  expect_mistake(each("color", "color red", "color red a| b"), 1, "on one line")
+  expect_mistake(each("color", "color red", "color red a\n b"), 1, "on one line")
   expect_mistake("color rojo a", 1, "Choose from red, green")
 }
 
@@ -308,7 +326,7 @@ test "mistakes in a group" {
     "can't repeat",
   )
   expect_mistake("random 2", 1, "line of its own")
-  expect_mistake("first| lock a", 2, "inside a group")
+  expect_mistake("first\n lock a", 2, "inside a group")
 }
 
 test "mistakes in a rule" {
@@ -316,25 +334,25 @@ test "mistakes in a rule" {
   expect_mistake(each("rule r:", "rule r: once everywhere"), 1, "either")
   expect_mistake("rule r: once rotat", 1, "don't know 'rotat'")
   expect_mistake("rule r: once", 1, "needs a picture")
-  expect_mistake("rule r: once| a->b", 2, "side by side")
-  expect_mistake("rule r: once| {each("->", "a b ->", "-> a b")}", 2, "side by side")
-  expect_mistake("rule r: once| a b", 2, "put '->'")
-  expect_mistake("rule r: once| a -> b| c -> d", 3, "leave a blank line")
-  expect_mistake("rule r: once| a -> bb", 2, "after picture is 2 wide")
-  expect_mistake("rule r: once| a -> b| c dd", 3, "this row is 2 wide")
+  expect_mistake("rule r: once\n a->b", 2, "side by side")
+  expect_mistake("rule r: once\n {each("->", "a b ->", "-> a b")}", 2, "side by side")
+  expect_mistake("rule r: once\n a b", 2, "put '->'")
+  expect_mistake("rule r: once\n a -> b\n c -> d", 3, "leave a blank line")
+  expect_mistake("rule r: once\n a -> bb", 2, "after picture is 2 wide")
+  expect_mistake("rule r: once\n a -> b\n c dd", 3, "this row is 2 wide")
 }
 
 test "a before picture that's drawn as spaces is missing, though its row is out of line" {
-  expect_mistake("rule r: once|   -> o| o    .", 2, "before picture is missing")
-  expect_mistake("rule r: once| o    .|   -> o", 3, "before picture is missing")
-  expect_mistake("rule r: once| o ->|   -> o", 2, "after picture is missing")
+  expect_mistake("rule r: once\n   -> o\n o    .", 2, "before picture is missing")
+  expect_mistake("rule r: once\n o    .\n   -> o", 3, "before picture is missing")
+  expect_mistake("rule r: once\n o ->\n   -> o", 2, "after picture is missing")
 }
 
 test "other lines that are out of line are told so" {
-  expect_mistake("rule r: once| o -> .|      o", 3, "rows of a picture have to line up")
-  expect_mistake("rule r: once|   o -> .| . o", 3, "doesn't line up with the ones above")
-  expect_mistake("grid| ab|  -> o", 3, "rows of a picture have to line up")
-  expect_mistake("grid|  -> o| ab", 3, "doesn't line up with the ones above")
+  expect_mistake("rule r: once\n o -> .\n      o", 3, "rows of a picture have to line up")
+  expect_mistake("rule r: once\n   o -> .\n . o", 3, "doesn't line up with the ones above")
+  expect_mistake("grid\n ab\n  -> o", 3, "rows of a picture have to line up")
+  expect_mistake("grid\n  -> o\n ab", 3, "doesn't line up with the ones above")
 }
 
 // The ways to draw an arrow with one picture.
@@ -377,10 +395,10 @@ test "any rule is told its top missing picture, until all are drawn" (
 }
 
 test "a semicolon is reported ahead of a missing picture, even in a row that's out of line" {
-  expect_mistake("rule r: once| o ->;", 2, "semicolon")
-  expect_mistake("rule r: once|   -> o;| o    .", 2, "semicolon")
-  expect_mistake("rule r: once| o    .|   -> o;", 3, "semicolon")
-  expect_mistake("rule r: once| o -> ;", 2, "after picture is missing")
+  expect_mistake("rule r: once\n o ->;", 2, "semicolon")
+  expect_mistake("rule r: once\n   -> o;\n o    .", 2, "semicolon")
+  expect_mistake("rule r: once\n o    .\n   -> o;", 3, "semicolon")
+  expect_mistake("rule r: once\n o -> ;", 2, "after picture is missing")
 }
 
 // A program with every kind of line, and whether each is a row of a picture.
@@ -407,12 +425,11 @@ const line_kinds: List<(Text, Bool)> = [
   ("        -> -> <-", true),
 ]
 
-type Reading = accepted(Program) | refused(Mistake)
-
-fn read_with_line(at: Int, text: Str) -> Reading {
+// That program, with this text in place of one of its lines.
+fn with_line(at: Int, text: Str) -> Text {
   var lines = line_kinds.map(kind => kind.0)
   lines[at] = text
-  :accepted(parse(lines.join("\n")) catch mistake { return :refused(mistake) })
+  lines.join("\n")
 }
 
 fn would_be_heading(note: Str) -> Bool {
@@ -423,7 +440,7 @@ fn would_be_heading(note: Str) -> Bool {
 }
 
 test "a semicolon anywhere begins a comment, unless it would cut a row short" (note: Text) {
-  expect read_with_line(0, "grid") is :accepted(_)
+  expect reading(with_line(0, "grid")) is :accepted(_)
 
   rest = note.replace("\n", ";")
   plain_comment = if would_be_heading(rest) { ";lock" } else { ";" }
@@ -431,14 +448,13 @@ test "a semicolon anywhere begins a comment, unless it would cut a row short" (n
     var kept = ""
     for symbol in line.chars {
       kept.push_char(symbol)
-      reading = read_with_line(at, "{kept};{rest}")
+      source = with_line(at, "{kept};{rest}")
       if is_row and symbol is not ' ' | '\t' {
-        expect reading is :refused(mistake)
-          and mistake.line == at + 1
-          and mistake.message.contains("semicolon")
+        expect_mistake(source, at + 1, "semicolon")
       } else {
         // A line that's all comment isn't a blank line, which would end a pair.
-        expect reading == read_with_line(at, if kept.is_blank() { plain_comment } else { kept })
+        without_note = with_line(at, if kept.is_blank() { plain_comment } else { kept })
+        expect reading(source) == reading(without_note)
       }
     }
   }
@@ -480,8 +496,8 @@ fn Comment.text(self) -> Text {
   (@before + [Lead.semicolon] + @after).map(lead => lead.text).join("") + @remark.text
 }
 
-fn read_with_lines_under(at: Int, added: [Text]) -> Reading {
-  read_with_line(at, line_kinds[at].0 + added.map(line => "\n{line}").join(""))
+fn with_lines_under(at: Int, added: [Text]) -> Text {
+  with_line(at, line_kinds[at].0 + added.map(line => "\n{line}").join(""))
 }
 
 // Lines that are added under this one lie between two rows of a grid, a lock or a rule.
@@ -490,40 +506,36 @@ fn is_between_rows(at: Int) -> Bool {
     and line_kinds[at + 1..].first_where(kind => kind.0 != "") is some((_, true))
 }
 
-fn Reading.is_refused(self, line: Int, words: Str) -> Bool {
-  self is :refused(mistake) and mistake.line == line and mistake.message.contains(words)
-}
-
 test "comment lines change nothing, unless one is a heading between rows" (
   comments: List<Comment>,
 ) {
   for at in 0..line_kinds.size {
-    reading = read_with_lines_under(at, comments.map(comment => comment.text()))
+    source = with_lines_under(at, comments.map(comment => comment.text()))
     if is_between_rows(at) and comments.find_where(each => each.remark.is_heading) is some(first) {
-      expect reading.is_refused(at + 2 + first, "Comment out its pictures too")
+      expect_mistake(source, at + 2 + first, "Comment out its pictures too")
     } else {
-      expect reading is :accepted(_)
-      expect reading == read_with_lines_under(at, comments.map(_ => ";"))
+      expect reading(source) is :accepted(_)
+      expect reading(source) == reading(with_lines_under(at, comments.map(_ => ";")))
     }
   }
 }
 
 test "a switched-off heading is blamed, whatever its pictures look like where they land" {
-  above = each("grid|   ab", "lock|   x.", "rule r: once|   a -> b")
+  above = each("grid\n   ab", "lock\n   x.", "rule r: once\n   a -> b")
   (heading, row) = each(("grid", "abc"), ("lock", ".x"), ("rule s: once", "a? -> b?"))
   indent = each("   ", " ", "     ", "\t")
-  rest = if above.starts_with("grid") { "" } else { "grid| ab" }
-  expect_mistake("{above}|;{heading}||{indent}{row}|{rest}", 3, "but line 5 isn't")
+  rest = if above.starts_with("grid") { "" } else { "grid\n ab" }
+  expect_mistake("{above}\n;{heading}\n\n{indent}{row}\n{rest}", 3, "but line 5 isn't")
 }
 
 test "a heading that's switched off with its pictures isn't blamed for the line after them" {
   (line, words) = each(
-    ("  rule t: once|   a -> b", "doesn't line up"),
+    ("  rule t: once\n   a -> b", "doesn't line up"),
     ("\trepeat", "doesn't line up"),
     ("   let G = a", "'let' can't be inside a rule"),
     ("   wrap", "'wrap' can't be inside a rule"),
   )
-  expect_mistake("repeat| rule r: once|   a -> b| ;rule s: once| ;  b -> a|{line}", 6, words)
+  expect_mistake("repeat\n rule r: once\n   a -> b\n ;rule s: once\n ;  b -> a\n{line}", 6, words)
 }
 
 test "a comment after a row is never a heading" {
@@ -599,5 +611,5 @@ test "a damaged program is read, or is refused at one of its lines" (damage: Lis
 
   var source = ""
   for symbol in symbols { source.push_char(symbol) }
-  _ = parse(source) catch mistake { expect 1 <= mistake.line <= source.lines().size }
+  if reading(source) is :refused(mistake) { expect 1 <= mistake.line <= source.lines().size }
 }
