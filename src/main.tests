@@ -141,13 +141,8 @@ test "an arrow with one picture is told which side is missing" with scenarios {
 }
 
 test "a picture can look like an arrow" with scenarios {
-  with_tool(() => {
-    write_file(
-      "a.txt",
-      "grid\n  ->.\nrule fly: once\n  ->. -> .->\nrule turn back: once\n  -> -> <-\n",
-    )
-    expect run_command("run a.txt --last") == CommandResult { stdout: ".<-\n" }
-  })
+  source = "grid\n  ->.\nrule fly: once\n  ->. -> .->\nrule turn back: once\n  -> -> <-\n"
+  with_tool(() => expect_prints("run a.txt --last", source, ".<-\n"))
 }
 
 test "a semicolon in a picture is a mistake" with scenarios {
@@ -175,10 +170,7 @@ test "a comment needs a space before it only after a picture's row" with scenari
         .    o
 
     """
-  with_tool(() => {
-    write_file("a.txt", source)
-    expect run_command("run a.txt --last") == CommandResult { stdout: "o..\n.o.\n" }
-  })
+  with_tool(() => expect_prints("run a.txt --last", source, "o..\n.o.\n"))
 }
 
 fn expect_prints(command: Str, source: Str, printed: Str) {
@@ -778,34 +770,29 @@ test "--last prints the grid that the same seed's frames end with" with scenario
   })
 }
 
-fn between(text: Str, start: Str, end: Str) -> Str {
-  rest = text.cut_text(start).1 else panic("the text has this start")
-  rest.cut_text(end).0
+// The indented lines that come after these words, without their indentation.
+fn shown_after(page: Str, words: Str) -> Text {
+  rest = page.cut_text("{words}\n\n").1 else panic("the page has these words")
+  lines = rest.lines()
+  end = lines.find_where(line => not (line.is_empty() or line.starts_with("    "))) else lines.size
+  expect end > 0
+  lines[..end].map(line => line.trim_prefix("    ")).join("\n").trim_end() + "\n"
 }
 
-test "the guide's first program prints the frame that the guide shows" with scenarios {
+test "each of the guide's programs prints what the guide shows" with scenarios {
+  (before_program, before_output, is_last_grid) = each(
+    ("as rain.txt:", "a new frame:", false),
+    ("air and water:", "ends like this:", true),
+    ("back on the other:", "comes in on the left:", false),
+  )
   with_tool(() => {
-    printed = run_command("guide").stdout.replace("\n    ", "\n")
-    write_file("rain.txt", between(printed, "as rain.txt:\n\n", "The rule says"))
-    expect run_command("run rain.txt").stdout
-      .contains(between(printed, "a new frame:", "The new grid"))
-  })
-}
-
-test "the guide's program with names prints the grid that the guide shows" with scenarios {
-  with_tool(() => {
-    printed = run_command("guide").stdout.replace("\n    ", "\n")
-    write_file("pond.txt", between(printed, "air and water:\n\n", "It ends"))
-    expect run_command("run pond.txt --last").stdout
-      == between(printed, "like this:\n\n", "\n\n") + "\n"
-  })
-}
-
-test "the guide's program with wrap prints the frame that the guide shows" with scenarios {
-  with_tool(() => {
-    printed = run_command("guide").stdout.replace("\n    ", "\n")
-    write_file("round.txt", between(printed, "back on the other:\n\n", "The o walks"))
-    expect run_command("run round.txt").stdout
-      .contains(between(printed, "comes in on the left:", "That's one patch"))
+    page = run_command("guide").stdout
+    (source, shown) = (shown_after(page, before_program), shown_after(page, before_output))
+    if is_last_grid {
+      expect_prints("run a.txt --last", source, shown)
+    } else {
+      write_file("a.txt", source)
+      expect run_command("run a.txt").stdout.contains("\n\n{shown}\n")
+    }
   })
 }
