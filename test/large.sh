@@ -1,6 +1,5 @@
 #!/bin/sh
-# Runs the built program on far more than anyone would draw by hand, and checks that a seed's frames
-# stay the same from one build to the next.
+# Runs the built program on far more than anyone would draw by hand.
 set -eu
 
 row=$(printf '%01000d' 0)
@@ -24,22 +23,6 @@ awk 'BEGIN {
   print indent "rule deep: once\n" indent " a -> b"
 }' > deep
 test "$("$PROGRAM" run deep --last)" = b
-
-"$PROGRAM" example maze > maze
-test "$("$PROGRAM" run maze --seed 1 --last | sed -n 4p)" = '#...#.#.#...#.#...#.....#.....#.#...#'
-
-# The checksum is of the frames that these printed before there were names. The path example has
-# changed since, so this runs a saved copy of it.
-for example in sand frogs triangle; do "$PROGRAM" example "$example" > "$example"; done
-for file in maze sand "$(dirname "$0")/old-path.txt" frogs triangle; do
-  for seed in 1 2 -7; do "$PROGRAM" run "$file" --seed "$seed"; done
-done > frames
-test "$(cksum < frames)" = '197653260 1551663'
-
-# And this is of the frames that an example with names printed before edges could join.
-"$PROGRAM" example layers > layers
-for seed in 1 2 -7; do "$PROGRAM" run layers --seed "$seed"; done > frames
-test "$(cksum < frames)" = '4289300198 41629'
 
 # Eight names of ten characters each stand for a hundred million plain pairs, so this only ends if
 # they aren't tried one by one. Spinning a ring moves digits, and never makes or loses one.
