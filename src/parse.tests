@@ -244,6 +244,52 @@ test "a mistake in a let is reported ahead of others" {
   expect_mistake("grid\n o\nrule r: sometimes\nlet G", 4, "names and then '='")
 }
 
+test "mistakes come in the order that NOTES.md gives, and not from the top down" {
+  var lines: List<Text> = [
+    "lock z",
+    "color",
+    "rule r: once",
+    "wrap",
+    "  o -> .",
+    "let G",
+    "grid",
+    "  o",
+    " .",
+    "wrap\u{200b}",
+  ]
+
+  for (line, words) in [
+    (10, "invisible"),
+    (9, "doesn't line up"),
+    (6, "names and then '='"),
+    (4, "between a rule and its pictures"),
+    (2, "write a color"),
+    (1, "no 'z'"),
+  ] {
+    expect_mistake(lines.join("\n"), line, words)
+    lines[line - 1] = ";"
+  }
+
+  expect reading(lines.join("\n")) is :accepted(_)
+  expect_mistake("lock", 1, "no grid")
+}
+
+test "in a rule whose rows line up, a wrap only jumps ahead from under a switched-off heading" {
+  expect_mistake("rule r: once\n o ->\n wrap", 2, "after picture is missing")
+  expect_mistake("rule r: once\n o ->\n;lock\n wrap", 4, "can't be inside a rule")
+  expect_mistake("rule r: once\n wrap\n;lock\n o -> .", 3, "switched off")
+}
+
+test "a missing picture isn't blamed for rows that went crooked above it, but a wrap is" {
+  (rows, words) = each((" o -> .\n  . o", "have to line up"), ("  o -> .\n . o", "doesn't line up"))
+  expect_mistake("rule r: once\n{rows}\n o ->", 3, words)
+  expect_mistake("rule r: once\n{rows}\n o ->\n wrap", 5, "can't be inside a rule")
+}
+
+test "an unknown word is told all of the keywords" {
+  expect_mistake("Grid", 1, "with grid, wrap, let, lock, color, rule, repeat, first or random, or")
+}
+
 test "wrap holds for the whole program, wherever it is" {
   var parts: List<Text> = ["grid\n a", "repeat\n rule r: once\n  a -> b", "lock a"]
   expect not parse(parts.join("\n")).grid.wraps

@@ -7,6 +7,7 @@ test "an arrow with one picture is told which side is missing" with scenarios {
     ("grid\n  a.\n  b.\nrule slide: once\n  a. -> .a\n  b. ->\n", 6, "after"),
     ("grid\n  o.\nrule rub out: once\n  o -> \n", 4, "after"),
     ("grid\n  o.\nrule appear: once\n  -> o\n", 4, "before"),
+    ("grid\n  o\n  .\nrule fall: once\n  o    .\n    -> o\n", 6, "before"),
   )
   with_tool(
     () => expect_refused(
@@ -54,6 +55,7 @@ test "a switched-off heading that would hand on its pictures is a mistake" with 
   (source, line) = each(
     ("grid\n  o..\nrule walk: once\n  o. -> .o\n\n;rule rub out: once\n  o -> .\n", 6),
     ("grid\n  o..\n\n;; lock\n  ..x\nrule walk: once\n  o. -> .o\n", 4),
+    ("grid\n  o..\n\n  ..\n;lock ; the walls\n    x..\n", 5),
   )
   message = "this heading is switched off, but line {line + 1} isn't, and would join the pictures above. Comment out its pictures too, or remove the heading"
   with_tool(() => expect_refused(source, line, message))

@@ -134,3 +134,8 @@ test "a name in the grid or in a list is a mistake at its let" with scenarios {
     )
   })
 }
+
+test "a mistake in a let is reported ahead of one in the grid above it" with scenarios {
+  message = "write the names and then '=', with spaces between, as in 'let G = o * %', 'let W = not . ~' or 'let X Y = any'"
+  with_tool(() => expect_refused("grid\n  o..\n  ..\nlet G o *\n", 4, message))
+}

@@ -211,3 +211,9 @@ test "a wrap in a rule, with the pair under it, is a mistake at its own line" wi
     () => expect_refused("grid\n  ..o\nrule walk: once\n  wrap\n    o. -> .o\n", 4, message)
   )
 }
+
+test "a wrap between a rule and its pictures is a mistake at its own line" with scenarios {
+  source = "grid\n  o.\nrepeat\n  rule walk: once\n wrap\n    o. -> .o\n"
+  message = "'wrap' can't come between a rule and its pictures. Move it to the left edge, at the top of the program"
+  with_tool(() => expect_refused(source, 5, message))
+}
