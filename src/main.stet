@@ -6,7 +6,7 @@ import screen_io { ScreenIo }
 import terminal
 import extra/term_ui as ui
 import ./examples
-import ./outline { Mistake }
+import ./parse/outline { Mistake }
 import ./parse { parse }
 import ./printout
 import ./program { Program }

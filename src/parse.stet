@@ -2,9 +2,9 @@
 // messages are for a beginner with nobody to ask, so each says how to put the mistake right.
 import unicode
 import ./grid { Grid }
-import ./lets
+import ./parse/lets
 import ./names { Meaning, Names }
-import ./outline { Block, Mistake, Stray }
+import ./parse/outline { Block, Mistake, Stray }
 import ./picture { Picture, wildcard }
 import ./program { Color, Coloring, Group, GroupKind, Program, Rounds, Step }
 import ./rule { Drawing, Mode, Pair, Rule, Symmetry }

@@ -1,8 +1,8 @@
 // Reads a program's `let` lines. They hold for the whole program, so they're read before the rest.
 import unicode
-import ./names { Meaning, Name, Names }
+import ../names { Meaning, Name, Names }
 import ./outline { Block, Mistake }
-import ./picture { Picture, wildcard }
+import ../picture { Picture, wildcard }
 
 const forms = "'let G = o * %', 'let W = not . ~' or 'let X Y = any'"
 
