@@ -2,6 +2,7 @@
 // messages are for a beginner with nobody to ask, so each says how to put the mistake right.
 import unicode
 import ./grid { Grid }
+import ./parse/keywords
 import ./parse/lets
 import ./names { Meaning, Names }
 import ./parse/outline { Block, Mistake, Stray }
@@ -11,22 +12,18 @@ import ./rule { Drawing, Mode, Pair, Rule, Symmetry }
 
 const arrow = "->"
 
-const keywords: List<Text> = [
-  "grid", "wrap", "let", "lock", "color", "rule", "repeat", "first", "random",
-]
-
 pub fn parse(source: Str) -> Program {
   // A cell is locked just when one of the program's `lock` lines asks for it.
   claim if succeeds {
     any outline.read_blocks(text) returned blocks {
-      text == source and has_locks(result, blocks.filter(block => keyword(block) == "lock"))
+      text == source and has_locks(result, blocks.filter(block => block.keyword() == :lock))
     }
   }
 
   // Its names are those of all its `let` lines, wherever they are.
   claim if succeeds {
     any outline.read_blocks(_) returned blocks {
-      lets.parse_lets(blocks.filter(block => keyword(block) == "let")) returns names
+      lets.parse_lets(blocks.filter(block => block.keyword() == :let)) returns names
         and result.names == names
     }
   }
@@ -34,7 +31,7 @@ pub fn parse(source: Str) -> Program {
   // The grid wraps just when one of the lines outside any group says `wrap`, wherever it is.
   claim if succeeds {
     any outline.read_blocks(_) returned blocks {
-      result.grid.wraps == blocks.any(block => keyword(block) == "wrap")
+      result.grid.wraps == blocks.any(block => block.keyword() == :wrap)
     }
   }
 
@@ -58,26 +55,26 @@ pub fn parse(source: Str) -> Program {
     }
   }
 
-  names = lets.parse_lets(blocks.filter(block => keyword(block) == "let"))
+  names = lets.parse_lets(blocks.filter(block => block.keyword() == :let))
   expect_no_split_rules(blocks)
   for at, block in blocks {
-    invariant lock_blocks == blocks[..at].filter(each => keyword(each) == "lock")
-    invariant wraps == blocks[..at].any(each => keyword(each) == "wrap")
+    invariant lock_blocks == blocks[..at].filter(each => each.keyword() == :lock)
+    invariant wraps == blocks[..at].any(each => each.keyword() == :wrap)
 
-    match keyword(block) {
-      "grid" if start is none => start = parse_grid(block, names)
-      "grid" => fail block.mistake("a program has only one grid, and this is the second")
-      "wrap" if wraps => fail block.mistake(
+    match block.keyword() {
+      some(:grid) if start is none => start = parse_grid(block, names)
+      some(:grid) => fail block.mistake("a program has only one grid, and this is the second")
+      some(:wrap) if wraps => fail block.mistake(
         "one 'wrap' holds for the whole program, and this is the second. Take it out"
       )
-      "wrap" => {
+      some(:wrap) => {
         expect_wrap_alone(block)
         wraps = true
       }
-      "let" => {}
-      "lock" => lock_blocks.push(block)
-      "color" => colors += parse_color(block, names)
-      else => steps.push(parse_step(block, names))
+      some(:let) => {}
+      some(:lock) => lock_blocks.push(block)
+      some(:color) => colors += parse_color(block, names)
+      some(:rule | :repeat | :first | :random) | none => steps.push(parse_step(block, names))
     }
   }
 
@@ -92,20 +89,17 @@ pub fn parse(source: Str) -> Program {
 // The grid, lock or rule that these blocks end with, if they end with one.
 fn trailing_heading(blocks: [Block]) -> read Block? {
   last = try blocks.last()
-  if keyword(last) is "grid" | "lock" | "rule" { last } else { trailing_heading(last.children) }
+  if last.keyword() is some(:grid | :lock | :rule) { last } else { trailing_heading(last.children) }
 }
 
-fn keyword(block: Block) -> Str { block.text.cut(' ').0 }
-fn after_keyword(block: Block) -> Str? { block.text.cut(' ').1 }
-
 fn expect_keyword_alone(block: Block) {
-  if after_keyword(block) is not none {
-    fail block.mistake("'{keyword(block)}' goes on a line of its own")
+  if block.after_keyword() is not none {
+    fail block.mistake("'{block.first_word()}' goes on a line of its own")
   }
 }
 
 fn expect_wrap_alone(block: Block) {
-  if after_keyword(block) is not none {
+  if block.after_keyword() is not none {
     fail block.mistake("'wrap' goes on a line of its own. Take out the words after it")
   }
 
@@ -118,10 +112,10 @@ fn expect_wrap_alone(block: Block) {
 
 // A `wrap` that's no further in than a rule ends it, and takes the rows that come next.
 fn expect_rule_not_split(above: [Block], line: Block, next: Block) {
-  if line.text != "wrap" or keywords.has(keyword(next)) { return }
+  if line.text != "wrap" or next.keyword() is not none { return }
 
   heading = trailing_heading(above) else return
-  if keyword(heading) == "rule" and next.is_further_in(heading) {
+  if heading.keyword() == :rule and next.is_further_in(heading) {
     fail line.mistake(
       "'wrap' can't come between a rule and its pictures. Move it to the left edge, at the top of the program"
     )
@@ -137,7 +131,7 @@ fn expect_no_split_rules(blocks: [Block]) {
 // The rows of a picture, which are the lines under this one.
 fn rows_under(block: Block) -> [Block] {
   if block.children.is_empty() {
-    fail block.mistake("'{keyword(block)}' needs a picture under it, indented")
+    fail block.mistake("'{block.first_word()}' needs a picture under it, indented")
   }
 
   for at, row in block.children {
@@ -157,9 +151,9 @@ fn rows_under(block: Block) -> [Block] {
 // `top_rows` counts those down to where they first go crooked.
 fn explain_crooked(heading: Block, lines: [Block], top_rows: Int) {
   // A line that begins with a keyword was more likely indented by mistake than drawn as a row.
-  end = lines.find_where(line => keywords.has(keyword(line))) else lines.size
+  end = lines.find_where(line => line.keyword() is not none) else lines.size
   expect_unbroken(heading, lines[..end])
-  if keyword(heading) != "rule" { return }
+  if heading.keyword() != :rule { return }
 
   for at, line in lines {
     // Drawing a before picture as spaces indents its row.
@@ -174,14 +168,14 @@ fn expect_unbroken(heading: Block, rows: [Block]) {
 
   for row in rows[1..] {
     comment = row.comments_above.first_where(each => is_heading(each)) else continue
-    if keyword(heading) == "rule" { expect_no_wrap_or_let(row) }
+    if heading.keyword() == :rule { expect_no_wrap_or_let(row) }
     fail Mistake {
       line: comment.line,
       message: "this heading is switched off, but line {row.line} isn't, and would join the pictures above. Comment out its pictures too, or remove the heading",
     }
   }
 
-  if keyword(heading) == "rule" { return }  // There, a blank line begins another pair.
+  if heading.keyword() == :rule { return }  // There, a blank line begins another pair.
 
   for row in rows[1..] {
     line = row.blank_above else continue
@@ -194,7 +188,7 @@ fn expect_unbroken(heading: Block, rows: [Block]) {
 
 // It's a correct line, of a kind that has pictures under it.
 fn is_heading(line: Block) -> Bool {
-  if keyword(line) != "rule" { return line.text is "grid" | "lock" }
+  if line.keyword() != :rule { return line.text is "grid" | "lock" }
   _ = parse_rule_line(line) catch _ { return false }
   not line.text.chars.any(symbol => outline.is_invisible(symbol))
 }
@@ -260,7 +254,7 @@ fn grid_row(line: Block) -> Text {
 
 // The block lists this cell's character or a name for it, or its picture has an x there.
 spec fn asks_to_lock(block: Block, names: Names, cells: Picture, row: Int, column: Int) -> Bool {
-  match after_keyword(block) {
+  match block.after_keyword() {
     some(listed) => cells.has(row, column) and any symbol in listed.char_list() {
       symbol != ' ' and names.stands_for(symbol, cells.at(row, column))
     }
@@ -297,7 +291,7 @@ fn parse_lock(block: Block, names: Names, cells: Picture) -> Picture {
     }
   }
 
-  listed = after_keyword(block) else return parse_lock_picture(block, cells)
+  listed = block.after_keyword() else return parse_lock_picture(block, cells)
   if not block.children.is_empty() {
     fail block.mistake("'lock' takes characters after it or a picture under it, but not both")
   }
@@ -367,7 +361,7 @@ fn locks_where(cells: Picture, is_locked: fn(Int, Int) -> Bool) -> Picture {
 fn describe_size(drawn: Picture) -> Text { "{drawn.width} wide and {drawn.height()} tall" }
 
 fn parse_color(block: Block, names: Names) -> List<Coloring> {
-  (name, listed) = (after_keyword(block) else "").cut(' ')
+  (name, listed) = (block.after_keyword() else "").cut(' ')
   if not block.children.is_empty() or listed is not some(symbols) {
     fail block.mistake("write a color and its characters on one line, as in 'color yellow o'")
   }
@@ -386,24 +380,24 @@ fn parse_step(block: Block, names: Names) -> Step {
   // A rule or a group is of the kind that its first word names.
   claim if succeeds {
     match result {
-      :rule(_) => keyword(block) == "rule"
+      :rule(_) => block.keyword() == :rule
       :group(group) => match group.kind {
-        :repeat(_) => keyword(block) == "repeat"
-        :first => keyword(block) == "first"
-        :random => keyword(block) == "random"
+        :repeat(_) => block.keyword() == :repeat
+        :first => block.keyword() == :first
+        :random => block.keyword() == :random
       }
     }
   }
 
-  match keyword(block) {
-    "rule" => :rule(Frozen.of(parse_rule(block, names)))
-    "repeat" => parse_group(block, :repeat(parse_rounds(block)), names)
-    "first" => parse_group(block, :first, names)
-    "random" => parse_group(block, :random, names)
-    "grid" | "wrap" | "let" | "lock" | "color" =>
-      fail block.mistake("'{keyword(block)}' can't be inside a group. Move it to the left edge")
-    word => fail block.mistake(
-      "I don't know '{word}'. Begin with grid, wrap, let, lock, color, rule, repeat, first or random, or indent the line if it's part of a picture"
+  match block.keyword() {
+    some(:rule) => :rule(Frozen.of(parse_rule(block, names)))
+    some(:repeat) => parse_group(block, :repeat(parse_rounds(block)), names)
+    some(:first) => parse_group(block, :first, names)
+    some(:random) => parse_group(block, :random, names)
+    some(:grid | :wrap | :let | :lock | :color) =>
+      fail block.mistake("'{block.first_word()}' can't be inside a group. Move it to the left edge")
+    none => fail block.mistake(
+      "I don't know '{block.first_word()}'. Begin with {keywords.choices()}, or indent the line if it's part of a picture"
     )
   }
 }
@@ -417,7 +411,7 @@ fn parse_group(block: Block, kind: GroupKind, names: Names) -> Step {
 
   if kind is not :repeat(_) { expect_keyword_alone(block) }
   if block.children.is_empty() {
-    fail block.mistake("'{keyword(block)}' needs rules or groups under it, indented")
+    fail block.mistake("'{block.first_word()}' needs rules or groups under it, indented")
   }
 
   expect_no_split_rules(block.children)
@@ -427,7 +421,7 @@ fn parse_group(block: Block, kind: GroupKind, names: Names) -> Step {
 }
 
 fn parse_rounds(block: Block) -> Rounds? {
-  word = try after_keyword(block)
+  word = try block.after_keyword()
   if word.to_int() is some(number) and Rounds.of(number) is some(rounds) { return rounds }
   fail block.mistake(
     "I can't repeat '{word}' times. Write 'repeat' alone, or with a count such as 'repeat 10'"
@@ -436,7 +430,7 @@ fn parse_rounds(block: Block) -> Rounds? {
 
 // The word is one of those after the colon on this rule's line.
 spec fn says(block: Block, word: Str) -> Bool {
-  (after_keyword(block) else "").cut(':').1 is some(options)
+  (block.after_keyword() else "").cut(':').1 is some(options)
     and options.replace(",", " ").words().list().has(word)
 }
 
@@ -464,7 +458,7 @@ type RuleLine { name: Text, mode: Mode, symmetry: Symmetry }
 fn parse_rule_line(block: Block) -> RuleLine {
   claim if succeeds { gives_options(block, result.mode, result.symmetry) }
 
-  (name, options) = (after_keyword(block) else "").cut(':')
+  (name, options) = (block.after_keyword() else "").cut(':')
   if name.is_blank() or options is not some(words) {
     fail block.mistake("a rule begins with a name and a colon, as in 'rule fall: once'")
   }
@@ -580,7 +574,7 @@ fn expect_no_wrap_or_let(line: Block) {
     )
   }
 
-  if keyword(line) == "let" and line.text.contains(" = ") {
+  if line.keyword() == :let and line.text.contains(" = ") {
     fail line.mistake("'let' can't be inside a rule. Move it to the left edge")
   }
 }

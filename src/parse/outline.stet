@@ -1,5 +1,6 @@
 // The first half of reading a program: sets comments aside, and nests lines by their indentation.
 import unicode
+import ./keywords { Keyword }
 
 const byte_order_mark = "\u{feff}"
 const comment_lead = ascii_set("; \t")
@@ -19,6 +20,12 @@ pub data Block {
 }
 
 pub fn Block.mistake(self, message: Str) -> Mistake { Mistake { line: @line, message } }
+
+pub fn Block.first_word(self) -> Str { keywords.first_word(@text) }
+
+pub fn Block.keyword(self) -> Keyword? { Keyword.at_start(@text) }
+
+pub fn Block.after_keyword(self) -> Str? { keywords.after_first_word(@text) }
 
 // Where tabs and spaces differ, there's no telling, so that counts as further in.
 pub fn Block.is_further_in(self, other: Block) -> Bool { not other.indent.starts_with(@indent) }
