@@ -5,7 +5,8 @@ import ./grid { Grid }
 import ./parse/keywords
 import ./parse/lets
 import ./names { Meaning, Names }
-import ./parse/outline { Block, Mistake, Stray }
+import ./parse/outline { Block, Comment, Line, Mistake, Stray }
+import ./parse/rule_line { RuleLine, gives_options, parse_rule_line }
 import ./picture { Picture, wildcard }
 import ./program { Color, Coloring, Group, GroupKind, Program, Rounds, Step }
 import ./rule { Drawing, Mode, Pair, Rule, Symmetry }
@@ -16,14 +17,14 @@ pub fn parse(source: Str) -> Program {
   // A cell is locked just when one of the program's `lock` lines asks for it.
   claim if succeeds {
     any outline.read_blocks(text) returned blocks {
-      text == source and has_locks(result, blocks.filter(block => block.keyword() == :lock))
+      text == source and has_locks(result, blocks.filter(block => block.line.keyword() == :lock))
     }
   }
 
   // Its names are those of all its `let` lines, wherever they are.
   claim if succeeds {
     any outline.read_blocks(_) returned blocks {
-      lets.parse_lets(blocks.filter(block => block.keyword() == :let)) returns names
+      lets.parse_lets(blocks.filter(block => block.line.keyword() == :let)) returns names
         and result.names == names
     }
   }
@@ -31,7 +32,7 @@ pub fn parse(source: Str) -> Program {
   // The grid wraps just when one of the lines outside any group says `wrap`, wherever it is.
   claim if succeeds {
     any outline.read_blocks(_) returned blocks {
-      result.grid.wraps == blocks.any(block => block.keyword() == :wrap)
+      result.grid.wraps == blocks.any(block => block.line.keyword() == :wrap)
     }
   }
 
@@ -45,26 +46,26 @@ pub fn parse(source: Str) -> Program {
   var colors = List<Coloring>(), wraps = false
   blocks = outline.read_blocks(source) catch Stray(stray) {
     if trailing_heading(stray.above) is some(heading) {
-      explain_crooked(heading, stray.lines_under(heading), heading.children.size)
+      explain_crooked(heading.line, stray.lines_under(heading), heading.children.size)
     }
 
-    if stray.rest is [line, next, ..] { expect_rule_not_split(stray.above, line, next) }
+    if stray.below.first() is some(next) { expect_rule_not_split(stray.above, stray.line, next) }
     fail Mistake {
-      line: stray.line,
+      line: stray.line.number,
       message: "this line doesn't line up with the ones above it. Check the spaces and tabs at its start",
     }
   }
 
-  names = lets.parse_lets(blocks.filter(block => block.keyword() == :let))
+  names = lets.parse_lets(blocks.filter(block => block.line.keyword() == :let))
   expect_no_split_rules(blocks)
   for at, block in blocks {
-    invariant lock_blocks == blocks[..at].filter(each => each.keyword() == :lock)
-    invariant wraps == blocks[..at].any(each => each.keyword() == :wrap)
+    invariant lock_blocks == blocks[..at].filter(each => each.line.keyword() == :lock)
+    invariant wraps == blocks[..at].any(each => each.line.keyword() == :wrap)
 
-    match block.keyword() {
+    match block.line.keyword() {
       some(:grid) if start is none => start = parse_grid(block, names)
-      some(:grid) => fail block.mistake("a program has only one grid, and this is the second")
-      some(:wrap) if wraps => fail block.mistake(
+      some(:grid) => fail block.line.mistake("a program has only one grid, and this is the second")
+      some(:wrap) if wraps => fail block.line.mistake(
         "one 'wrap' holds for the whole program, and this is the second. Take it out"
       )
       some(:wrap) => {
@@ -89,32 +90,30 @@ pub fn parse(source: Str) -> Program {
 // The grid, lock or rule that these blocks end with, if they end with one.
 fn trailing_heading(blocks: [Block]) -> read Block? {
   last = try blocks.last()
-  if last.keyword() is some(:grid | :lock | :rule) { last } else { trailing_heading(last.children) }
-}
-
-fn expect_keyword_alone(block: Block) {
-  if block.after_keyword() is not none {
-    fail block.mistake("'{block.first_word()}' goes on a line of its own")
+  if last.line.keyword() is some(:grid | :lock | :rule) {
+    last
+  } else {
+    trailing_heading(last.children)
   }
 }
 
 fn expect_wrap_alone(block: Block) {
-  if block.after_keyword() is not none {
-    fail block.mistake("'wrap' goes on a line of its own. Take out the words after it")
+  if block.line.after_keyword() is not none {
+    fail block.line.mistake("'wrap' goes on a line of its own. Take out the words after it")
   }
 
   if not block.children.is_empty() {
-    fail block.mistake(
+    fail block.line.mistake(
       "'wrap' has nothing under it. It holds for the whole program, so don't indent the lines after it"
     )
   }
 }
 
 // A `wrap` that's no further in than a rule ends it, and takes the rows that come next.
-fn expect_rule_not_split(above: [Block], line: Block, next: Block) {
+fn expect_rule_not_split(above: [Block], line: Line, next: Line) {
   if line.text != "wrap" or next.keyword() is not none { return }
 
-  heading = trailing_heading(above) else return
+  heading = trailing_heading(above)?.line else return
   if heading.keyword() == :rule and next.is_further_in(heading) {
     fail line.mistake(
       "'wrap' can't come between a rule and its pictures. Move it to the left edge, at the top of the program"
@@ -124,32 +123,35 @@ fn expect_rule_not_split(above: [Block], line: Block, next: Block) {
 
 fn expect_no_split_rules(blocks: [Block]) {
   for at, block in blocks {
-    if block.children.first() is some(next) { expect_rule_not_split(blocks[..at], block, next) }
+    if block.children.first() is some(next) {
+      expect_rule_not_split(blocks[..at], block.line, next.line)
+    }
   }
 }
 
 // The rows of a picture, which are the lines under this one.
-fn rows_under(block: Block) -> [Block] {
+fn rows_under(block: Block) -> List<Line> {
   if block.children.is_empty() {
-    fail block.mistake("'{block.first_word()}' needs a picture under it, indented")
+    fail block.line.mistake("'{block.line.first_word()}' needs a picture under it, indented")
   }
 
   for at, row in block.children {
     if row.children.first() is some(crooked) {
-      explain_crooked(block, block.lines_under(), at + 2)
-      fail crooked.mistake(
+      explain_crooked(block.line, block.lines_under(), at + 2)
+      fail crooked.line.mistake(
         "the rows of a picture have to line up. Draw an empty cell as '.', and not as a space"
       )
     }
   }
 
-  expect_unbroken(block, block.children)
-  block.children
+  rows = block.children.map(row => row.line)
+  expect_unbroken(block.line, rows)
+  rows
 }
 
 // The lines under this heading don't all line up. This fails if another mistake may be why.
 // `top_rows` counts those down to where they first go crooked.
-fn explain_crooked(heading: Block, lines: [Block], top_rows: Int) {
+fn explain_crooked(heading: Line, lines: [Line], top_rows: Int) {
   // A line that begins with a keyword was more likely indented by mistake than drawn as a row.
   end = lines.find_where(line => line.keyword() is not none) else lines.size
   expect_unbroken(heading, lines[..end])
@@ -163,15 +165,15 @@ fn explain_crooked(heading: Block, lines: [Block], top_rows: Int) {
 }
 
 // Looks at the lines that lie between the rows of a grid, a lock or a rule.
-fn expect_unbroken(heading: Block, rows: [Block]) {
+fn expect_unbroken(heading: Line, rows: [Line]) {
   if rows.is_empty() { return }
 
   for row in rows[1..] {
     comment = row.comments_above.first_where(each => is_heading(each)) else continue
     if heading.keyword() == :rule { expect_no_wrap_or_let(row) }
     fail Mistake {
-      line: comment.line,
-      message: "this heading is switched off, but line {row.line} isn't, and would join the pictures above. Comment out its pictures too, or remove the heading",
+      line: comment.number,
+      message: "this heading is switched off, but line {row.number} isn't, and would join the pictures above. Comment out its pictures too, or remove the heading",
     }
   }
 
@@ -187,13 +189,18 @@ fn expect_unbroken(heading: Block, rows: [Block]) {
 }
 
 // It's a correct line, of a kind that has pictures under it.
-fn is_heading(line: Block) -> Bool {
-  if line.keyword() != :rule { return line.text is "grid" | "lock" }
-  _ = parse_rule_line(line) catch _ { return false }
-  not line.text.chars.any(symbol => outline.is_invisible(symbol))
+fn is_heading(comment: Comment) -> Bool {
+  match keywords.Keyword.at_start(comment.text) {
+    some(:grid | :lock) => keywords.after_first_word(comment.text) is none
+    some(:rule) => {
+      _ = parse_rule_line(comment.text, comment.number) catch _ { return false }
+      not comment.text.chars.any(symbol => outline.is_invisible(symbol))
+    }
+    else => false
+  }
 }
 
-fn expect_no_semicolon(row: Block) {
+fn expect_no_semicolon(row: Line) {
   if row.touches_comment {
     fail row.mistake(
       "a picture can't have a semicolon in it. Choose another character, or put a space before it to begin a comment"
@@ -202,7 +209,7 @@ fn expect_no_semicolon(row: Block) {
 }
 
 // `part` picks this picture's half of a line, where the line has two.
-fn parse_picture(lines: [Block], part: fn(Block) -> Text fails Mistake) -> Picture {
+fn parse_picture(lines: [Line], part: fn(Line) -> Text fails Mistake) -> Picture {
   claim if succeeds {
     result.height() == lines.size and every at, line in lines {
       part(line) returns text and result.rows[at] == text.char_list()
@@ -238,13 +245,13 @@ fn parse_picture(lines: [Block], part: fn(Block) -> Text fails Mistake) -> Pictu
 }
 
 fn parse_grid(block: Block, names: Names) -> Picture {
-  expect_keyword_alone(block)
+  block.line.expect_keyword_alone()
   cells = parse_picture(rows_under(block), grid_row)
   lets.expect_no_names(cells, names)
   cells
 }
 
-fn grid_row(line: Block) -> Text {
+fn grid_row(line: Line) -> Text {
   if line.text.chars.has(wildcard) {
     fail line.mistake("'{wildcard}' is only for rules, so it can't be in the grid")
   }
@@ -254,12 +261,12 @@ fn grid_row(line: Block) -> Text {
 
 // The block lists this cell's character or a name for it, or its picture has an x there.
 spec fn asks_to_lock(block: Block, names: Names, cells: Picture, row: Int, column: Int) -> Bool {
-  match block.after_keyword() {
+  match block.line.after_keyword() {
     some(listed) => cells.has(row, column) and any symbol in listed.char_list() {
       symbol != ' ' and names.stands_for(symbol, cells.at(row, column))
     }
-    none =>
-      block.children.get(row) is some(line) and line.text.char_list().get(column) == grid.locked
+    none => block.children.get(row) is some(child)
+      and child.line.text.char_list().get(column) == grid.locked
   }
 }
 
@@ -291,9 +298,9 @@ fn parse_lock(block: Block, names: Names, cells: Picture) -> Picture {
     }
   }
 
-  listed = block.after_keyword() else return parse_lock_picture(block, cells)
+  listed = block.line.after_keyword() else return parse_lock_picture(block, cells)
   if not block.children.is_empty() {
-    fail block.mistake("'lock' takes characters after it or a picture under it, but not both")
+    fail block.line.mistake("'lock' takes characters after it or a picture under it, but not both")
   }
 
   symbols = listed.char_list()
@@ -308,7 +315,7 @@ fn parse_lock(block: Block, names: Names, cells: Picture) -> Picture {
 
     meaning = names.resolve(symbol)
     if not cells.rows.any(row => row.any(cell => meaning.allows(cell))) {
-      fail block.mistake(
+      fail block.line.mistake(
         if names.has(symbol) {
           "none of the characters of '{symbol}' is in the starting grid to lock. Change its 'let', or leave it out here"
         } else {
@@ -327,12 +334,12 @@ fn parse_lock_picture(block: Block, cells: Picture) -> Picture {
   claim if succeeds {
     result.is_same_size(cells)
       and result.height() == block.children.size
-      and every at, line in block.children { result.rows[at] == line.text.char_list() }
+      and every at, child in block.children { result.rows[at] == child.line.text.char_list() }
   }
 
   mask = parse_picture(rows_under(block), lock_row)
   if not mask.is_same_size(cells) {
-    fail block.mistake(
+    fail block.line.mistake(
       "this picture is {describe_size(mask)}, but the grid is {describe_size(cells)}"
     )
   }
@@ -340,7 +347,7 @@ fn parse_lock_picture(block: Block, cells: Picture) -> Picture {
   mask
 }
 
-fn lock_row(line: Block) -> Text {
+fn lock_row(line: Line) -> Text {
   claim if succeeds { result == line.text }
 
   if line.text.chars.any(symbol => symbol != grid.locked and symbol != grid.free) {
@@ -361,14 +368,14 @@ fn locks_where(cells: Picture, is_locked: fn(Int, Int) -> Bool) -> Picture {
 fn describe_size(drawn: Picture) -> Text { "{drawn.width} wide and {drawn.height()} tall" }
 
 fn parse_color(block: Block, names: Names) -> List<Coloring> {
-  (name, listed) = (block.after_keyword() else "").cut(' ')
+  (name, listed) = (block.line.after_keyword() else "").cut(' ')
   if not block.children.is_empty() or listed is not some(symbols) {
-    fail block.mistake("write a color and its characters on one line, as in 'color yellow o'")
+    fail block.line.mistake("write a color and its characters on one line, as in 'color yellow o'")
   }
 
   color = Color.from_name(name) else {
     choices = Color.all.map(choice => choice.name).join(", ")
-    fail block.mistake("I don't know the color '{name}'. Choose from {choices}")
+    fail block.line.mistake("I don't know the color '{name}'. Choose from {choices}")
   }
 
   symbols.replace(" ", "").chars.map(symbol => Coloring { meaning: names.resolve(symbol), color })
@@ -380,24 +387,25 @@ fn parse_step(block: Block, names: Names) -> Step {
   // A rule or a group is of the kind that its first word names.
   claim if succeeds {
     match result {
-      :rule(_) => block.keyword() == :rule
+      :rule(_) => block.line.keyword() == :rule
       :group(group) => match group.kind {
-        :repeat(_) => block.keyword() == :repeat
-        :first => block.keyword() == :first
-        :random => block.keyword() == :random
+        :repeat(_) => block.line.keyword() == :repeat
+        :first => block.line.keyword() == :first
+        :random => block.line.keyword() == :random
       }
     }
   }
 
-  match block.keyword() {
+  match block.line.keyword() {
     some(:rule) => :rule(Frozen.of(parse_rule(block, names)))
-    some(:repeat) => parse_group(block, :repeat(parse_rounds(block)), names)
+    some(:repeat) => parse_group(block, :repeat(parse_rounds(block.line)), names)
     some(:first) => parse_group(block, :first, names)
     some(:random) => parse_group(block, :random, names)
-    some(:grid | :wrap | :let | :lock | :color) =>
-      fail block.mistake("'{block.first_word()}' can't be inside a group. Move it to the left edge")
-    none => fail block.mistake(
-      "I don't know '{block.first_word()}'. Begin with {keywords.choices()}, or indent the line if it's part of a picture"
+    some(:grid | :wrap | :let | :lock | :color) => fail block.line.mistake(
+      "'{block.line.first_word()}' can't be inside a group. Move it to the left edge"
+    )
+    none => fail block.line.mistake(
+      "I don't know '{block.line.first_word()}'. Begin with {keywords.choices()}, or indent the line if it's part of a picture"
     )
   }
 }
@@ -409,9 +417,9 @@ fn parse_group(block: Block, kind: GroupKind, names: Names) -> Step {
 
   claim if succeeds { result.knows(names) }
 
-  if kind is not :repeat(_) { expect_keyword_alone(block) }
+  if kind is not :repeat(_) { block.line.expect_keyword_alone() }
   if block.children.is_empty() {
-    fail block.mistake("'{block.first_word()}' needs rules or groups under it, indented")
+    fail block.line.mistake("'{block.line.first_word()}' needs rules or groups under it, indented")
   }
 
   expect_no_split_rules(block.children)
@@ -420,75 +428,28 @@ fn parse_group(block: Block, kind: GroupKind, names: Names) -> Step {
   :group(Frozen.of(Group { kind, steps }))
 }
 
-fn parse_rounds(block: Block) -> Rounds? {
-  word = try block.after_keyword()
+fn parse_rounds(line: Line) -> Rounds? {
+  word = try line.after_keyword()
   if word.to_int() is some(number) and Rounds.of(number) is some(rounds) { return rounds }
-  fail block.mistake(
+  fail line.mistake(
     "I can't repeat '{word}' times. Write 'repeat' alone, or with a count such as 'repeat 10'"
   )
-}
-
-// The word is one of those after the colon on this rule's line.
-spec fn says(block: Block, word: Str) -> Bool {
-  (block.after_keyword() else "").cut(':').1 is some(options)
-    and options.replace(",", " ").words().list().has(word)
-}
-
-spec fn gives_options(block: Block, mode: Mode, symmetry: Symmetry) -> Bool {
-  symmetry.rotates == says(block, "rotate")
-    and symmetry.mirrors == says(block, "mirror")
-    and (mode == :once) == says(block, "once")
-    and (mode == :everywhere) == says(block, "everywhere")
 }
 
 fn parse_rule(block: Block, names: Names) -> Rule {
   // A rule turns just when it says `rotate`, and mirrors just when it says `mirror`.
   claim if succeeds {
     any Rule.new(_, mode, symmetry, _, _) returned made {
-      made == result and gives_options(block, mode, symmetry)
+      made == result and gives_options(block.line.text, mode, symmetry)
     }
   }
 
-  RuleLine { name, mode, symmetry } = parse_rule_line(block)
+  RuleLine { name, mode, symmetry } = parse_rule_line(block.line.text, block.line.number)
   Rule(name, mode, symmetry, parse_drawings(rows_under(block), names), names)
 }
 
-type RuleLine { name: Text, mode: Mode, symmetry: Symmetry }
-
-fn parse_rule_line(block: Block) -> RuleLine {
-  claim if succeeds { gives_options(block, result.mode, result.symmetry) }
-
-  (name, options) = (block.after_keyword() else "").cut(':')
-  if name.is_blank() or options is not some(words) {
-    fail block.mistake("a rule begins with a name and a colon, as in 'rule fall: once'")
-  }
-
-  var modes = List<Mode>(), symmetry = Symmetry {}
-  spaced = words.replace(",", " ")
-  listed = spaced.words().list()
-  for at, word in listed {
-    invariant symmetry.rotates == listed[..at].has("rotate")
-    invariant symmetry.mirrors == listed[..at].has("mirror")
-    invariant modes.has(:once) == listed[..at].has("once")
-    invariant modes.has(:everywhere) == listed[..at].has("everywhere")
-
-    match word {
-      "once" => modes.push(:once)
-      "everywhere" => modes.push(:everywhere)
-      "rotate" => symmetry.rotates = true
-      "mirror" => symmetry.mirrors = true
-      else => fail block.mistake(
-        "I don't know '{word}'. A rule can say once, everywhere, rotate and mirror"
-      )
-    }
-  }
-
-  [mode] = modes else fail block.mistake("after the colon, say either 'once' or 'everywhere'")
-  RuleLine { name: name.trim(), mode, symmetry }
-}
-
 // Blank lines separate a rule's pairs.
-fn parse_drawings(lines: [Block], names: Names) -> List<Drawing> {
+fn parse_drawings(lines: [Line], names: Names) -> List<Drawing> {
   var drawings = List<Drawing>(), from = 0
   for to in 1..=lines.size {
     if to == lines.size or lines[to].blank_above is not none {
@@ -501,14 +462,14 @@ fn parse_drawings(lines: [Block], names: Names) -> List<Drawing> {
 }
 
 // The line is these two rows with an arrow between them, or with no arrow at all.
-spec fn draws(line: Block, before: [Char], after: [Char]) -> Bool {
+spec fn draws(line: Line, before: [Char], after: [Char]) -> Bool {
   words = line.text.words().list()
   (if words.has(arrow) { words.size == 3 and words[1] == arrow } else { words.size == 2 })
     and before == words[0].char_list()
     and after == words[words.size - 1].char_list()
 }
 
-fn parse_drawing(lines: [Block], names: Names) -> Drawing {
+fn parse_drawing(lines: [Line], names: Names) -> Drawing {
   // The pictures are as they were drawn, and an arrow with one picture isn't taken for the other.
   claim if succeeds {
     result.pair.before.height() == lines.size and every at, line in lines {
@@ -550,12 +511,12 @@ fn parse_drawing(lines: [Block], names: Names) -> Drawing {
     }
   }
 
-  Drawing { pair: Pair { before, after }, line: top.line }
+  Drawing { pair: Pair { before, after }, line: top.number }
 }
 
 type PairRow { before: Text, after: Text, has_arrow: Bool }
 
-fn parse_pair_row(line: Block) -> PairRow {
+fn parse_pair_row(line: Line) -> PairRow {
   expect_both_pictures(line)
   expect_no_wrap_or_let(line)
   match line.text.words().list() {
@@ -567,7 +528,7 @@ fn parse_pair_row(line: Block) -> PairRow {
   }
 }
 
-fn expect_no_wrap_or_let(line: Block) {
+fn expect_no_wrap_or_let(line: Line) {
   if line.text == "wrap" {
     fail line.mistake(
       "'wrap' can't be inside a rule. Move it to the left edge. If it's a picture's row, draw the other picture beside it"
@@ -579,7 +540,7 @@ fn expect_no_wrap_or_let(line: Block) {
   }
 }
 
-fn expect_both_pictures(line: Block) {
+fn expect_both_pictures(line: Line) {
   expect_no_semicolon(line)  // A semicolon may be why a picture seems to be missing.
   side = match line.text.words().list() {
     [_, second] if second == arrow => "after"

@@ -536,9 +536,9 @@ table Lead  | text: Str {
 }
 
 // A line that's all comment. These come before and after one of its semicolons.
-data Comment { before: List<Lead>, after: List<Lead>, remark: Remark }
+data CommentPlan { before: List<Lead>, after: List<Lead>, remark: Remark }
 
-fn Comment.text(self) -> Text {
+fn CommentPlan.text(self) -> Text {
   (@before + [Lead.semicolon] + @after).map(lead => lead.text).join("") + @remark.text
 }
 
@@ -553,7 +553,7 @@ fn is_between_rows(at: Int) -> Bool {
 }
 
 test "comment lines change nothing, unless one is a heading between rows" (
-  comments: List<Comment>,
+  comments: List<CommentPlan>,
 ) {
   for at in 0..line_kinds.size {
     source = with_lines_under(at, comments.map(comment => comment.text()))
@@ -595,7 +595,7 @@ table Blank | text: Str {
   no_break  | "  \u{a0}"
 }
 
-type Filler = blank(Blank) | comment(Comment)
+type Filler = blank(Blank) | comment(CommentPlan)
 
 fn Filler.text(self) -> Text {
   match self {

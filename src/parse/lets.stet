@@ -1,7 +1,7 @@
 // Reads a program's `let` lines. They hold for the whole program, so they're read before the rest.
 import unicode
 import ../names { Meaning, Name, Names }
-import ./outline { Block, Mistake }
+import ./outline { Block, Line, Mistake }
 import ../picture { Picture, wildcard }
 
 const forms = "'let G = o * %', 'let W = not . ~' or 'let X Y = any'"
@@ -24,14 +24,14 @@ spec fn says(words: [Str], meaning: Meaning) -> Bool {
 spec fn has_name(block: Block, symbol: Char) -> Bool {
   opaque
 
-  words = block.text.words().list()
+  words = block.line.text.words().list()
   words.find("=") is some(equals) and equals >= 1 and spells(words[1..equals], symbol)
 }
 
 spec fn has_meaning(block: Block, meaning: Meaning) -> Bool {
   opaque
 
-  words = block.text.words().list()
+  words = block.line.text.words().list()
   words.find("=") is some(equals) and says(words[equals + 1..], meaning)
 }
 
@@ -41,7 +41,7 @@ pub fn parse_lets(blocks: [Block]) -> Names {
     every j in 0..result.all.size, i in 0..j { result.all[i].symbol != result.all[j].symbol }
       and every name in result.all {
         any block in blocks {
-          block.line == name.line
+          block.line.number == name.line
             and has_name(block, name.symbol)
             and has_meaning(block, name.meaning.value)
         }
@@ -60,12 +60,12 @@ pub fn parse_lets(blocks: [Block]) -> Names {
     (symbols, meaning) = parse_let(block)
     for symbol in symbols {
       if names.get(symbol) is some(earlier) {
-        fail block.mistake(
+        fail block.line.mistake(
           "the name '{symbol}' was already given on line {earlier.line}. Give it just once, or choose another name"
         )
       }
 
-      names.all.push(Name { symbol, meaning, line: block.line })
+      names.all.push(Name { symbol, meaning, line: block.line.number })
     }
   }
 
@@ -89,45 +89,45 @@ fn parse_let(block: Block) -> (List<Char>, Frozen<Meaning>) {
   }
 
   if not block.children.is_empty() {
-    fail block.mistake(
+    fail block.line.mistake(
       "'let' has nothing under it. Write it on one line, and don't indent the next"
     )
   }
 
-  words = block.text.words().list()
+  words = block.line.text.words().list()
   if words.find("=") is not some(equals) or equals < 2 {
-    fail block.mistake("write the names and then '=', with spaces between, as in {forms}")
+    fail block.line.mistake("write the names and then '=', with spaces between, as in {forms}")
   }
 
-  symbols = parse_symbols(block, words[1..equals])
+  symbols = parse_symbols(block.line, words[1..equals])
   meaning = match words[equals + 1..] {
-    [] | ["not"] => fail block.mistake("list at least one character, as in {forms}")
+    [] | ["not"] => fail block.line.mistake("list at least one character, as in {forms}")
     ["any"] => Meaning(true, [])
-    ["not", ..] => Meaning(true, parse_symbols(block, words[equals + 2..]))
-    listed => Meaning(false, parse_symbols(block, listed))
+    ["not", ..] => Meaning(true, parse_symbols(block.line, words[equals + 2..]))
+    listed => Meaning(false, parse_symbols(block.line, listed))
   }
 
   (symbols, Frozen.of(meaning))
 }
 
-fn parse_symbols(block: Block, words: [Str]) -> List<Char> {
+fn parse_symbols(line: Line, words: [Str]) -> List<Char> {
   claim if succeeds {
     every symbol: Char { result.has(symbol) == spells(words, symbol) }
   }
 
   var symbols = List<Char>()
   for word in words {
-    [symbol] = word.char_list() else fail block.mistake(
+    [symbol] = word.char_list() else fail line.mistake(
       "'{word}' isn't one character. Put only spaces between characters, as in {forms}"
     )
     if symbol == wildcard {
-      fail block.mistake(
+      fail line.mistake(
         "'{wildcard}' can't be a name or be in a list. Choose another character, or write 'let X = any' for anything"
       )
     }
 
     if unicode.char_width(symbol) != 1 {
-      fail block.mistake("'{symbol}' isn't one cell wide. Choose another character")
+      fail line.mistake("'{symbol}' isn't one cell wide. Choose another character")
     }
 
     symbols.push(symbol)

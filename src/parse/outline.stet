@@ -7,79 +7,87 @@ const comment_lead = ascii_set("; \t")
 
 pub data Mistake { line: Int, message: Text }
 
-// A line, with the lines that are indented under it.
-pub data Block {
-  line: Int,
+// A line of code, without its comment. Its text has a single space between words.
+pub data Line {
+  number: Int,
+  indent: Text,
   text: Text,
-  indent: Text = "",
-  blank_above: Int? = none,  // The first blank line since the last line of code.
-  // The comment lines since the last line of code, each as it would read if it were switched on.
-  comments_above: List<Block> = [],
-  touches_comment: Bool = false,  // It had a comment with no space or tab before it.
-  children: List<Block> = [],
+  blank_above: Int?,              // The first blank line since the last line of code.
+  comments_above: List<Comment>,  // All of those since the last line of code.
+  touches_comment: Bool,          // It had a comment with no space or tab before it.
 }
 
-pub fn Block.mistake(self, message: Str) -> Mistake { Mistake { line: @line, message } }
+// A line that's all comment. Its text is what it would say if it were switched on.
+pub data Comment { number: Int, text: Text }
 
-pub fn Block.first_word(self) -> Str { keywords.first_word(@text) }
+pub fn Line.mistake(self, message: Str) -> Mistake { Mistake { line: @number, message } }
 
-pub fn Block.keyword(self) -> Keyword? { Keyword.at_start(@text) }
+pub fn Line.first_word(self) -> Str { keywords.first_word(@text) }
 
-pub fn Block.after_keyword(self) -> Str? { keywords.after_first_word(@text) }
+pub fn Line.keyword(self) -> Keyword? { Keyword.at_start(@text) }
+
+pub fn Line.after_keyword(self) -> Str? { keywords.after_first_word(@text) }
+
+pub fn Line.expect_keyword_alone(self) {
+  if @after_keyword() is not none { fail @mistake("'{@first_word()}' goes on a line of its own") }
+}
 
 // Where tabs and spaces differ, there's no telling, so that counts as further in.
-pub fn Block.is_further_in(self, other: Block) -> Bool { not other.indent.starts_with(@indent) }
+pub fn Line.is_further_in(self, other: Line) -> Bool { not other.indent.starts_with(@indent) }
 
-// The lines under this one at any depth, from the top down, with nothing left under them.
-pub fn Block.lines_under(self) -> List<Block> {
-  var lines = List<Block>()
+// A line, with all that's indented under it.
+pub data Block { line: Line, children: List<Block> }
+
+// The lines under this one at any depth, from the top down.
+pub fn Block.lines_under(self) -> List<Line> {
+  var lines = List<Line>()
   for child in @children {
-    lines.push(Block { ..child, children: [] })
+    lines.push(child.line)
     lines += child.lines_under()
   }
 
   lines
 }
 
-// A line that doesn't line up with any earlier one, the outline as far as that line, and the lines
-// from there on.
-pub data Stray { line: Int, above: List<Block>, rest: List<Block> }
+// A line that doesn't line up with any earlier one. The lines below it haven't been nested.
+pub data Stray { above: List<Block>, line: Line, below: List<Line> }
 
 // All the lines that were meant to be under a block that this one cut short.
-pub fn Stray.lines_under(self, block: Block) -> List<Block> {
-  end = @rest.find_where(line => not line.is_further_in(block)) else @rest.size
-  block.lines_under() + @rest[..end]
+pub fn Stray.lines_under(self, block: Block) -> List<Line> {
+  rest = [@line] + @below
+  end = rest.find_where(line => not line.is_further_in(block.line)) else rest.size
+  block.lines_under() + rest[..end]
 }
 
 pub fn read_blocks(source: Str) -> List<Block> {
   // Some editors save ñ as an n and a tilde, which would take two cells.
   var lines = read_lines(unicode.nfc(source.trim_prefix(byte_order_mark)))
   blocks = take_blocks(edit lines)
-  if lines.first() is some(stray) {
-    fail Stray { line: stray.line, above: blocks, rest: lines.map(line => line) }
+  if lines.pop_front() is some(line) {
+    fail Stray { above: blocks, line, below: lines.map(each => each) }
   }
 
   blocks
 }
 
-fn read_lines(source: Str) -> Deque<Block> {
-  var lines = Deque<Block>(), blank_above: Int? = none, comments = List<Block>()
+fn read_lines(source: Str) -> Deque<Line> {
+  var lines = Deque<Line>(), blank_above: Int? = none, comments = List<Comment>()
   for index, whole in source.lines() {
-    line = index + 1
+    number = index + 1
     (code, comment) = whole.cut(';')
     if whole.is_blank() {
-      if blank_above is none { blank_above = line }
+      if blank_above is none { blank_above = number }
       continue
     }
 
     if code.is_blank() {
       text = single_spaced(whole.trim_start_chars(comment_lead).cut(';').0)
-      comments.push(Block { line, text })
+      comments.push(Comment { number, text })
       continue
     }
 
-    block = Block {
-      line,
+    line = Line {
+      number,
       indent: code[..code.size - code.trim_start().size],
       text: single_spaced(code),
       blank_above: blank_above.take(),
@@ -87,13 +95,13 @@ fn read_lines(source: Str) -> Deque<Block> {
       touches_comment: comment is not none and not (code.ends_with(" ") or code.ends_with("\t")),
     }
 
-    if block.text.chars.first_where(symbol => is_invisible(symbol)) is some(symbol) {
-      fail block.mistake(
+    if line.text.chars.first_where(symbol => is_invisible(symbol)) is some(symbol) {
+      fail line.mistake(
         "there's an invisible character here (U+{Int(symbol).hex(4).upper_ascii()}). Type the line again"
       )
     }
 
-    lines.push_back(block)
+    lines.push_back(line)
   }
 
   lines
@@ -106,13 +114,13 @@ pub fn is_invisible(symbol: Char) -> Bool {
 }
 
 // Takes the next line and those that line up with it, along with all that's under them.
-fn take_blocks(edit lines: Deque<Block>) -> List<Block> {
+fn take_blocks(edit lines: Deque<Line>) -> List<Block> {
   indent = lines.first()?.indent else return []
   var blocks = List<Block>()
   while lines.first()?.indent == indent and lines.pop_front() is some(line) {
     has_children =
       lines.first() is some(next) and next.indent != indent and next.indent.starts_with(indent)
-    blocks.push(Block { ..line, children: if has_children { take_blocks(edit lines) } else { [] } })
+    blocks.push(Block { line, children: if has_children { take_blocks(edit lines) } else { [] } })
   }
 
   blocks

@@ -1,5 +1,5 @@
 fn shape(blocks: [Block]) -> Text {
-  blocks.map(block => "{block.text}({shape(block.children)})").join(" ")
+  blocks.map(block => "{block.line.text}({shape(block.children)})").join(" ")
 }
 
 test "lines nest by spaces or by tabs" {
@@ -8,17 +8,19 @@ test "lines nest by spaces or by tabs" {
   expect read_blocks("").is_empty()
 }
 
-test "a comment is dropped, and doesn't count as a blank line" {
+test "a comment line is kept with the next line of code, and doesn't count as blank" {
   blocks = read_blocks("a ; note\n   ; note\nb\n\n; note\nc")
   expect shape(blocks) == "a() b() c()"
-  expect blocks.map(block => (block.line, block.blank_above))
+  expect blocks.map(block => (block.line.number, block.line.blank_above))
     == [(1, none), (3, none), (6, some(4))]
+  expect blocks.map(block => block.line.comments_above)
+    == [[], [Comment { number: 2, text: "note" }], [Comment { number: 5, text: "note" }]]
 }
 
 test "a line has to line up with an earlier one" {
-  expect read_blocks("a\n    b\n  c") fails Stray { line: 3, .. }
-  expect read_blocks("a\n\tb\n    c") fails Stray { line: 3, .. }
-  expect read_blocks("  a\nb") fails Stray { line: 2, .. }
+  expect read_blocks("a\n    b\n  c") fails Stray { line: Line { number: 3, .. }, .. }
+  expect read_blocks("a\n\tb\n    c") fails Stray { line: Line { number: 3, .. }, .. }
+  expect read_blocks("  a\nb") fails Stray { line: Line { number: 2, .. }, .. }
 }
 
 test "accents are joined to their letters, and invisible characters are refused" {
