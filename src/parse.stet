@@ -2,7 +2,8 @@
 // messages are for a beginner with nobody to ask, so each says how to put the mistake right.
 import unicode
 import ./grid { Grid }
-import ./parse/keywords
+import ./parse/blame { rows_under }
+import ./parse/keywords { arrow }
 import ./parse/lets
 import ./names { Meaning, Names }
 import ./parse/outline { Block, Comment, Line, Mistake, Stray }
@@ -10,8 +11,6 @@ import ./parse/rule_line { RuleLine, gives_options, parse_rule_line }
 import ./picture { Picture, wildcard }
 import ./program { Color, Coloring, Group, GroupKind, Program, Rounds, Step }
 import ./rule { Drawing, Mode, Pair, Rule, Symmetry }
-
-const arrow = "->"
 
 pub fn parse(source: Str) -> Program {
   // A cell is locked just when one of the program's `lock` lines asks for it.
@@ -44,20 +43,9 @@ pub fn parse(source: Str) -> Program {
 
   var start: Picture? = none, lock_blocks = List<Block>(), steps = List<Step>()
   var colors = List<Coloring>(), wraps = false
-  blocks = outline.read_blocks(source) catch Stray(stray) {
-    if trailing_heading(stray.above) is some(heading) {
-      explain_crooked(heading.line, stray.lines_under(heading), heading.children.size)
-    }
-
-    if stray.below.first() is some(next) { expect_rule_not_split(stray.above, stray.line, next) }
-    fail Mistake {
-      line: stray.line.number,
-      message: "this line doesn't line up with the ones above it. Check the spaces and tabs at its start",
-    }
-  }
-
+  blocks = outline.read_blocks(source) catch Stray(stray) { fail blame.stray_mistake(stray) }
   names = lets.parse_lets(blocks.filter(block => block.line.keyword() == :let))
-  expect_no_split_rules(blocks)
+  blame.expect_no_split_rules(blocks)
   for at, block in blocks {
     invariant lock_blocks == blocks[..at].filter(each => each.line.keyword() == :lock)
     invariant wraps == blocks[..at].any(each => each.line.keyword() == :wrap)
@@ -87,16 +75,6 @@ pub fn parse(source: Str) -> Program {
   Program { grid: Grid(cells, parse_locks(lock_blocks, names, cells), wraps), names, steps, colors }
 }
 
-// The grid, lock or rule that these blocks end with, if they end with one.
-fn trailing_heading(blocks: [Block]) -> read Block? {
-  last = try blocks.last()
-  if last.line.keyword() is some(:grid | :lock | :rule) {
-    last
-  } else {
-    trailing_heading(last.children)
-  }
-}
-
 fn expect_wrap_alone(block: Block) {
   if block.line.after_keyword() is not none {
     fail block.line.mistake("'wrap' goes on a line of its own. Take out the words after it")
@@ -105,105 +83,6 @@ fn expect_wrap_alone(block: Block) {
   if not block.children.is_empty() {
     fail block.line.mistake(
       "'wrap' has nothing under it. It holds for the whole program, so don't indent the lines after it"
-    )
-  }
-}
-
-// A `wrap` that's no further in than a rule ends it, and takes the rows that come next.
-fn expect_rule_not_split(above: [Block], line: Line, next: Line) {
-  if line.text != "wrap" or next.keyword() is not none { return }
-
-  heading = trailing_heading(above)?.line else return
-  if heading.keyword() == :rule and next.is_further_in(heading) {
-    fail line.mistake(
-      "'wrap' can't come between a rule and its pictures. Move it to the left edge, at the top of the program"
-    )
-  }
-}
-
-fn expect_no_split_rules(blocks: [Block]) {
-  for at, block in blocks {
-    if block.children.first() is some(next) {
-      expect_rule_not_split(blocks[..at], block.line, next.line)
-    }
-  }
-}
-
-// The rows of a picture, which are the lines under this one.
-fn rows_under(block: Block) -> List<Line> {
-  if block.children.is_empty() {
-    fail block.line.mistake("'{block.line.first_word()}' needs a picture under it, indented")
-  }
-
-  for at, row in block.children {
-    if row.children.first() is some(crooked) {
-      explain_crooked(block.line, block.lines_under(), at + 2)
-      fail crooked.line.mistake(
-        "the rows of a picture have to line up. Draw an empty cell as '.', and not as a space"
-      )
-    }
-  }
-
-  rows = block.children.map(row => row.line)
-  expect_unbroken(block.line, rows)
-  rows
-}
-
-// The lines under this heading don't all line up. This fails if another mistake may be why.
-// `top_rows` counts those down to where they first go crooked.
-fn explain_crooked(heading: Line, lines: [Line], top_rows: Int) {
-  // A line that begins with a keyword was more likely indented by mistake than drawn as a row.
-  end = lines.find_where(line => line.keyword() is not none) else lines.size
-  expect_unbroken(heading, lines[..end])
-  if heading.keyword() != :rule { return }
-
-  for at, line in lines {
-    // Drawing a before picture as spaces indents its row.
-    if at < top_rows { expect_both_pictures(line) }
-    expect_no_wrap_or_let(line)
-  }
-}
-
-// Looks at the lines that lie between the rows of a grid, a lock or a rule.
-fn expect_unbroken(heading: Line, rows: [Line]) {
-  if rows.is_empty() { return }
-
-  for row in rows[1..] {
-    comment = row.comments_above.first_where(each => is_heading(each)) else continue
-    if heading.keyword() == :rule { expect_no_wrap_or_let(row) }
-    fail Mistake {
-      line: comment.number,
-      message: "this heading is switched off, but line {row.number} isn't, and would join the pictures above. Comment out its pictures too, or remove the heading",
-    }
-  }
-
-  if heading.keyword() == :rule { return }  // There, a blank line begins another pair.
-
-  for row in rows[1..] {
-    line = row.blank_above else continue
-    fail Mistake {
-      line,
-      message: "this line is blank, but it's between the rows of a picture. Remove it, or draw empty cells as '.'",
-    }
-  }
-}
-
-// It's a correct line, of a kind that has pictures under it.
-fn is_heading(comment: Comment) -> Bool {
-  match keywords.Keyword.at_start(comment.text) {
-    some(:grid | :lock) => keywords.after_first_word(comment.text) is none
-    some(:rule) => {
-      _ = parse_rule_line(comment.text, comment.number) catch _ { return false }
-      not comment.text.chars.any(symbol => outline.is_invisible(symbol))
-    }
-    else => false
-  }
-}
-
-fn expect_no_semicolon(row: Line) {
-  if row.touches_comment {
-    fail row.mistake(
-      "a picture can't have a semicolon in it. Choose another character, or put a space before it to begin a comment"
     )
   }
 }
@@ -222,7 +101,8 @@ fn parse_picture(lines: [Line], part: fn(Line) -> Text fails Mistake) -> Picture
       part(lines[at]) returns text and rows[at] == text.char_list()
     }
 
-    expect_no_semicolon(line)
+    if blame.semicolon(line) is some(mistake) { fail mistake }
+
     row = part(line).char_list()
     if row.has(' ') {
       fail line.mistake("a picture can't have spaces in it. Draw an empty cell as '.'")
@@ -422,7 +302,7 @@ fn parse_group(block: Block, kind: GroupKind, names: Names) -> Step {
     fail block.line.mistake("'{block.line.first_word()}' needs rules or groups under it, indented")
   }
 
-  expect_no_split_rules(block.children)
+  blame.expect_no_split_rules(block.children)
   var steps = List<Step>()
   for child in block.children { steps.push(parse_step(child, names)) }
   :group(Frozen.of(Group { kind, steps }))
@@ -517,8 +397,8 @@ fn parse_drawing(lines: [Line], names: Names) -> Drawing {
 type PairRow { before: Text, after: Text, has_arrow: Bool }
 
 fn parse_pair_row(line: Line) -> PairRow {
-  expect_both_pictures(line)
-  expect_no_wrap_or_let(line)
+  if blame.pair_row_mistake(line) is some(mistake) { fail mistake }
+
   match line.text.words().list() {
     [before, after] => PairRow { before, after, has_arrow: false }
     [before, middle, after] if middle == arrow => PairRow { before, after, has_arrow: true }
@@ -526,29 +406,4 @@ fn parse_pair_row(line: Line) -> PairRow {
       "draw the before and after pictures side by side, with spaces only between them, as in 'o. {arrow} .o'"
     )
   }
-}
-
-fn expect_no_wrap_or_let(line: Line) {
-  if line.text == "wrap" {
-    fail line.mistake(
-      "'wrap' can't be inside a rule. Move it to the left edge. If it's a picture's row, draw the other picture beside it"
-    )
-  }
-
-  if line.keyword() == :let and line.text.contains(" = ") {
-    fail line.mistake("'let' can't be inside a rule. Move it to the left edge")
-  }
-}
-
-fn expect_both_pictures(line: Line) {
-  expect_no_semicolon(line)  // A semicolon may be why a picture seems to be missing.
-  side = match line.text.words().list() {
-    [_, second] if second == arrow => "after"
-    [first, _] if first == arrow => "before"
-    else => return
-  }
-
-  fail line.mistake(
-    "this row of the {side} picture is missing. Draw an empty cell as '.', and not as a space"
-  )
 }

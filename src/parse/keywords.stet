@@ -1,7 +1,20 @@
-// The words that a line begins with, unless it's a row of a picture.
+// The words of the language. Each line begins with a keyword, unless it's a row of a picture.
 
-// Each is spelled as its name. A message lists them in this order.
-pub type Keyword = grid | wrap | let | lock | color | rule | repeat | first | random
+pub const arrow = "->"
+
+// Each is spelled as its name, and a message lists them in this order. One that can have the rows
+// of a picture under it begins a *heading*.
+pub table Keyword | has_rows: Bool {
+  grid            | true
+  wrap            | false
+  let             | false
+  lock            | true
+  color           | false
+  rule            | true
+  repeat          | false
+  first           | false
+  random          | false
+}
 
 pub fn first_word(text: Str) -> Str { text.cut(' ').0 }
 
