@@ -1,10 +1,12 @@
 // The second half of reading a program: turns an outline into a grid, rules and groups. Its
 // messages are for a beginner with nobody to ask, so each says how to put the mistake right.
-import unicode
 import ./grid { Grid }
 import ./parse/blame { rows_under }
 import ./parse/keywords { arrow }
+import ./parse/colors { parse_color }
 import ./parse/lets
+import ./parse/locks { has_locks, parse_locks }
+import ./parse/pictures { parse_grid, parse_picture }
 import ./names { Meaning, Names }
 import ./parse/outline { Block, Comment, Line, Mistake, Stray }
 import ./parse/rule_line { RuleLine, gives_options, parse_rule_line }
@@ -85,180 +87,6 @@ fn expect_wrap_alone(block: Block) {
       "'wrap' has nothing under it. It holds for the whole program, so don't indent the lines after it"
     )
   }
-}
-
-// `part` picks this picture's half of a line, where the line has two.
-fn parse_picture(lines: [Line], part: fn(Line) -> Text fails Mistake) -> Picture {
-  claim if succeeds {
-    result.height() == lines.size and every at, line in lines {
-      part(line) returns text and result.rows[at] == text.char_list()
-    }
-  }
-
-  var rows = List<List<Char>>()
-  for done, line in lines {
-    invariant rows.size == done and every at in 0..done {
-      part(lines[at]) returns text and rows[at] == text.char_list()
-    }
-
-    if blame.semicolon(line) is some(mistake) { fail mistake }
-
-    row = part(line).char_list()
-    if row.has(' ') {
-      fail line.mistake("a picture can't have spaces in it. Draw an empty cell as '.'")
-    }
-
-    if row.first_where(symbol => unicode.char_width(symbol) != 1) is some(symbol) {
-      fail line.mistake("'{symbol}' isn't one cell wide. Choose another character")
-    }
-
-    if rows.first() is some(top) and top.size != row.size {
-      fail line.mistake(
-        "this row is {row.size} wide, but the top row of its picture is {top.size} wide"
-      )
-    }
-
-    rows.push(row)
-  }
-
-  Picture.of(rows) else panic("there's at least one row, and all are equally wide")
-}
-
-fn parse_grid(block: Block, names: Names) -> Picture {
-  block.line.expect_keyword_alone()
-  cells = parse_picture(rows_under(block), grid_row)
-  lets.expect_no_names(cells, names)
-  cells
-}
-
-fn grid_row(line: Line) -> Text {
-  if line.text.chars.has(wildcard) {
-    fail line.mistake("'{wildcard}' is only for rules, so it can't be in the grid")
-  }
-
-  line.text
-}
-
-// The block lists this cell's character or a name for it, or its picture has an x there.
-spec fn asks_to_lock(block: Block, names: Names, cells: Picture, row: Int, column: Int) -> Bool {
-  match block.line.after_keyword() {
-    some(listed) => cells.has(row, column) and any symbol in listed.char_list() {
-      symbol != ' ' and names.stands_for(symbol, cells.at(row, column))
-    }
-    none => block.children.get(row) is some(child)
-      and child.line.text.char_list().get(column) == grid.locked
-  }
-}
-
-spec fn has_locks(program: Program, blocks: [Block]) -> Bool {
-  start = program.grid
-  every row in 0..start.cells.height(), column in 0..start.cells.width {
-    (start.locks.at(row, column) == grid.locked)
-      == any block in blocks { asks_to_lock(block, program.names, start.cells, row, column) }
-  }
-}
-
-fn parse_locks(blocks: [Block], names: Names, cells: Picture) -> Picture {
-  claim if succeeds {
-    result.is_same_size(cells) and every row in 0..cells.height(), column in 0..cells.width {
-      (result.at(row, column) == grid.locked)
-        == any block in blocks { asks_to_lock(block, names, cells, row, column) }
-    }
-  }
-
-  var masks = List<Picture>()
-  for block in blocks { masks.push(parse_lock(block, names, cells)) }
-  locks_where(cells, (row, column) => masks.any(mask => mask.at(row, column) == grid.locked))
-}
-
-fn parse_lock(block: Block, names: Names, cells: Picture) -> Picture {
-  claim if succeeds {
-    result.is_same_size(cells) and every row in 0..cells.height(), column in 0..cells.width {
-      (result.at(row, column) == grid.locked) == asks_to_lock(block, names, cells, row, column)
-    }
-  }
-
-  listed = block.line.after_keyword() else return parse_lock_picture(block, cells)
-  if not block.children.is_empty() {
-    fail block.line.mistake("'lock' takes characters after it or a picture under it, but not both")
-  }
-
-  symbols = listed.char_list()
-  var meanings = List<Frozen<Meaning>>()
-  for at, symbol in symbols {
-    invariant every found: Char {
-      meanings.any(each => each.allows(found))
-        == any done in symbols[..at] { done != ' ' and names.stands_for(done, found) }
-    }
-
-    if symbol == ' ' { continue }
-
-    meaning = names.resolve(symbol)
-    if not cells.rows.any(row => row.any(cell => meaning.allows(cell))) {
-      fail block.line.mistake(
-        if names.has(symbol) {
-          "none of the characters of '{symbol}' is in the starting grid to lock. Change its 'let', or leave it out here"
-        } else {
-          "there's no '{symbol}' in the starting grid to lock"
-        }
-      )
-    }
-
-    meanings.push(meaning)
-  }
-
-  locks_where(cells, (row, column) => meanings.any(each => each.allows(cells.at(row, column))))
-}
-
-fn parse_lock_picture(block: Block, cells: Picture) -> Picture {
-  claim if succeeds {
-    result.is_same_size(cells)
-      and result.height() == block.children.size
-      and every at, child in block.children { result.rows[at] == child.line.text.char_list() }
-  }
-
-  mask = parse_picture(rows_under(block), lock_row)
-  if not mask.is_same_size(cells) {
-    fail block.line.mistake(
-      "this picture is {describe_size(mask)}, but the grid is {describe_size(cells)}"
-    )
-  }
-
-  mask
-}
-
-fn lock_row(line: Line) -> Text {
-  claim if succeeds { result == line.text }
-
-  if line.text.chars.any(symbol => symbol != grid.locked and symbol != grid.free) {
-    fail line.mistake(
-      "under 'lock', draw '{grid.locked}' for a locked cell and '{grid.free}' for a free one"
-    )
-  }
-
-  line.text
-}
-
-fn locks_where(cells: Picture, is_locked: fn(Int, Int) -> Bool) -> Picture {
-  Picture.filled_by(cells.height(), cells.width, (row, column) => {
-    if is_locked(row, column) { grid.locked } else { grid.free }
-  })
-}
-
-fn describe_size(drawn: Picture) -> Text { "{drawn.width} wide and {drawn.height()} tall" }
-
-fn parse_color(block: Block, names: Names) -> List<Coloring> {
-  (name, listed) = (block.line.after_keyword() else "").cut(' ')
-  if not block.children.is_empty() or listed is not some(symbols) {
-    fail block.line.mistake("write a color and its characters on one line, as in 'color yellow o'")
-  }
-
-  color = Color.from_name(name) else {
-    choices = Color.all.map(choice => choice.name).join(", ")
-    fail block.line.mistake("I don't know the color '{name}'. Choose from {choices}")
-  }
-
-  symbols.replace(" ", "").chars.map(symbol => Coloring { meaning: names.resolve(symbol), color })
 }
 
 fn parse_step(block: Block, names: Names) -> Step {
