@@ -6,8 +6,8 @@ import screen_io { ScreenIo }
 import terminal
 import extra/term_ui as ui
 import ./examples
-import ./parse/outline { Mistake }
 import ./parse { parse }
+import ./parse/outline { Mistake }
 import ./printout
 import ./program { Program }
 import ./run { Run }

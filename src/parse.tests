@@ -1,3 +1,6 @@
+import ./names { Names }
+import ./program { Group, GroupKind }
+import ./rule { Drawing, Mode, Pair, Rule, Symmetry }
 import ./sketches { sketch, sketch_pair }
 
 type Reading = accepted(Program) | refused(Mistake)
@@ -536,9 +539,9 @@ table Lead  | text: Str {
 }
 
 // A line that's all comment. These come before and after one of its semicolons.
-data CommentPlan { before: List<Lead>, after: List<Lead>, remark: Remark }
+data Comment { before: List<Lead>, after: List<Lead>, remark: Remark }
 
-fn CommentPlan.text(self) -> Text {
+fn Comment.text(self) -> Text {
   (@before + [Lead.semicolon] + @after).map(lead => lead.text).join("") + @remark.text
 }
 
@@ -553,7 +556,7 @@ fn is_between_rows(at: Int) -> Bool {
 }
 
 test "comment lines change nothing, unless one is a heading between rows" (
-  comments: List<CommentPlan>,
+  comments: List<Comment>,
 ) {
   for at in 0..line_kinds.size {
     source = with_lines_under(at, comments.map(comment => comment.text()))
@@ -595,7 +598,7 @@ table Blank | text: Str {
   no_break  | "  \u{a0}"
 }
 
-type Filler = blank(Blank) | comment(CommentPlan)
+type Filler = blank(Blank) | comment(Comment)
 
 fn Filler.text(self) -> Text {
   match self {

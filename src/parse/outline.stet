@@ -1,4 +1,4 @@
-// The first half of reading a program: sets comments aside, and nests lines by their indentation.
+// The first step in reading a program: sets comments aside, and nests lines by their indentation.
 import unicode
 import ./keywords { Keyword }
 
