@@ -1,8 +1,10 @@
-// A slow model of names and joined edges. It tries every choice of characters for the names, and
-// every renaming.
+// Compares whole rules, from their text to the grid that they leave, with a slow model. It tries
+// every choice of characters for the names and every renaming, and walks round joined edges a cell
+// at a time.
 import random
 import ./matching { Patch, find_matches }
 import ./parse { parse }
+import ./picture { Picture }
 import ./printout
 import ./rewrite
 import ./rule { Pair, Symmetry }
