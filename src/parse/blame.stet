@@ -45,8 +45,8 @@ pub fn rows_under(block: Block) -> List<Line> {
     fail heading.mistake("'{heading.first_word()}' needs a picture under it, indented")
   }
 
-  lines = block.lines_under()
   if block.children.find_where(row => not row.children.is_empty()) is some(last_straight) {
+    lines = block.lines_under()
     first_crooked = last_straight + 1
     suspects = crooked_suspects(lines, lines[..=first_crooked], none)
     fail likeliest_mistake(heading, suspects) else lines[first_crooked].mistake(
@@ -54,8 +54,9 @@ pub fn rows_under(block: Block) -> List<Line> {
     )
   }
 
-  if likeliest_mistake(heading, Suspects { rows: lines }) is some(mistake) { fail mistake }
-  lines
+  rows = block.children.map(row => row.line)
+  if likeliest_mistake(heading, Suspects { rows }) is some(mistake) { fail mistake }
+  rows
 }
 
 pub fn stray_mistake(stray: Stray) -> Mistake {
