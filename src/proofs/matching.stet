@@ -1,10 +1,32 @@
-// Why sliding a grid that wraps only slides its matches.
+// Why the search lists each match once, and why sliding a grid that wraps only slides its matches.
 part of matching
 
 import ../grid { Grid }
 import ../names { Names }
 import ../picture { Picture, modulo }
 import ../rule { Pair }
+
+// What `find_matches` has found by the time that it reaches this variant and corner.
+spec fn lists_matches_before(
+  patches: [Patch],
+  rule: Rule,
+  grid: Grid,
+  variant: Int,
+  top: Int,
+  left: Int,
+) -> Bool {
+  every patch in patches {
+    patch.matches(rule, grid) and patch.is_before(variant, top, left)
+  }
+    and every patch: Patch {
+      if patch.matches(rule, grid) and patch.is_before(variant, top, left) { patches.has(patch) }
+    }
+    and every j in 0..patches.size, i in 0..j { patches[i] != patches[j] }
+}
+
+spec fn Patch.is_before(self, variant: Int, top: Int, left: Int) -> Bool {
+  (@variant, @top, @left) < (variant, top, left)
+}
 
 // The pair has the same character under each of its cells, at one corner as at the other.
 spec fn has_same_view(pair: Pair, one: Picture, other: Picture, a: Patch, b: Patch) -> Bool {
