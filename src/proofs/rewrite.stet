@@ -1,10 +1,29 @@
-// What follows, for the cells of a sheet, from a patch's being drawn on it.
+// What `fit_together` keeps true, and what follows from a patch's being drawn on a sheet.
 part of rewrite
 
 import ../grid { Grid }
 import ../matching { Patch }
 import ../picture { Picture, wildcard }
 import ../rule { Rule }
+
+// The sheet holds all that these patches write, and nothing else.
+spec fn shows(sheet: Picture, rule: Rule, patches: [Patch], cells: Picture) -> Bool {
+  every patch in patches { is_drawn(sheet, rule, patch, cells) }
+    and every row in 0..sheet.height(), column in 0..sheet.width {
+      (sheet.at(row, column) != wildcard)
+        == any patch in patches { writes(rule, patch, cells, row, column) }
+    }
+}
+
+// No two of the chosen candidates collide, and no other candidate could join them.
+spec fn is_full_choice(chosen: [Patch], candidates: [Patch], rule: Rule, area: Picture) -> Bool {
+  chosen.size <= candidates.size
+    and every patch in chosen { candidates.has(patch) }
+    and every j in 0..chosen.size, i in 0..j { not collide(rule, chosen[i], chosen[j], area) }
+    and every patch in candidates {
+      any made in chosen { made == patch or collide(rule, made, patch, area) }
+    }
+}
 
 proof fn match_changes_a_cell(rule: Rule, patch: Patch, grid: Grid, sheet: Picture) {
   require patch.matches(rule, grid)
