@@ -28,6 +28,11 @@ pub fn Grid.new(start: Picture, locks: Picture, wraps: Bool = false) -> Grid {
   Grid { cells: start, start: Frozen.of(start), locks: Frozen.of(locks), wraps }
 }
 
+// A grid's setup is all that a run never changes: its start, its locks and whether its edges join.
+pub spec fn Grid.has_same_setup(self, other: Grid) -> Bool {
+  @start == other.start and @locks == other.locks and @wraps == other.wraps
+}
+
 pub fn Grid.can_hold(self, row: Int, column: Int, symbol: Char) -> Bool {
   require @cells.has(row, column)
 
@@ -41,7 +46,7 @@ pub fn Grid.cover(edit self, sheet: Picture) {
     sheet.at(row, column) == wildcard or @can_hold(row, column, sheet.at(row, column))
   }
 
-  claim @start == old @start and @locks == old @locks and @wraps == old @wraps
+  claim @has_same_setup(old self)
   claim every row in 0..sheet.height(), column in 0..sheet.width {
     symbol = sheet.at(row, column)
     @cells.at(row, column) == if symbol == wildcard { (old @cells).at(row, column) } else { symbol }

@@ -12,9 +12,7 @@ import ./rule { Rule }
 // Returns the patches that were replaced.
 pub fn apply(rule: Rule, edit grid: Grid, edit rng: random.Rng) -> List<Patch> {
   claim is_application(rule, result, old grid, grid)
-  claim grid.start == old grid.start
-    and grid.locks == old grid.locks
-    and grid.wraps == old grid.wraps
+  claim grid.has_same_setup(old grid)
 
   // A rule that matches changes the grid, and one that doesn't leaves it as it was.
   claim if has_match(rule, old grid) {

@@ -38,12 +38,7 @@ pub type Run {
   claim if @change is some(change) { change.explains(@grid.cells) }
   claim are_nested(@visits, @frame, @grid)
   // Nothing changes the seed, the edges, the locks or what the locked cells hold.
-  claim every method {
-    @seed == old @seed
-      and @grid.start == old @grid.start
-      and @grid.locks == old @grid.locks
-      and @grid.wraps == old @grid.wraps
-  }
+  claim every method { @seed == old @seed and @grid.has_same_setup(old @grid) }
 
 pub spec fn Run.follows(self, earlier: Run) -> Bool {
   @frame == earlier.frame + 1 and @change is some(change) and change.turns(earlier.grid, @grid)
@@ -171,9 +166,7 @@ spec fn Visit.may_end(self, frame: Int, grid: Grid) -> Bool {
 
 fn try_rule(rule: Frozen<Rule>, edit grid: Grid, edit rng: random.Rng) -> Change? {
   claim (result is none) == not matching.has_match(rule.value, old grid)
-  claim grid.start == old grid.start
-    and grid.locks == old grid.locks
-    and grid.wraps == old grid.wraps
+  claim grid.has_same_setup(old grid)
   claim if result is some(change) {
     change.rule == rule and change.turns(old grid, grid) and change.explains(grid.cells)
   } else {

@@ -93,9 +93,7 @@ pub spec fn is_application(rule: Rule, patches: [Patch], before: Grid, after: Gr
     and every patch in patches { is_drawn(after.cells, rule, patch, before.cells) }
     // Every other cell is left alone, and so are the locks and the edges.
     and explains(rule, patches, before.cells, after.cells)
-    and after.start == before.start
-    and after.locks == before.locks
-    and after.wraps == before.wraps
+    and after.has_same_setup(before)
     and match rule.mode {
       :once => patches.size <= 1
       // It only leaves out a match that collides with one that it made.
