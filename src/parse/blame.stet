@@ -8,9 +8,10 @@ import ./rule_line { parse_rule_line }
 
 // The lines after a heading, by what they may be blamed for.
 type Suspects {
-  rows: [Line] = [],       // These are taken for rows, so nothing may come between them.
-  pushed_in: [Line] = [],  // A missing picture in one of these may be why the rows are crooked.
-  crooked: [Line] = [],    // All of the lines under the heading, if they don't line up.
+  rows: [read Line] = [],  // These are taken for rows, so nothing may come between them.
+  // A missing picture in one of these may be why the rows are crooked.
+  pushed_in: [read Line] = [],
+  crooked: [read Line] = [],  // All of the lines under the heading, if they don't line up.
   ending: Ending? = none,
 }
 
@@ -39,7 +40,12 @@ pub fn pair_row_mistake(line: Line) -> Mistake? {
 }
 
 // The rows of a grid, a lock or a rule, which have to line up and have nothing between them.
-pub fn rows_under(block: Block) -> List<Line> {
+pub fn rows_under(block: Block) -> List<read Line> {
+  claim if succeeds {
+    result.size == block.children.size
+      and every at, child in block.children { result[at].text == child.line.text }
+  }
+
   heading = block.line
   if block.children.is_empty() {
     fail heading.mistake("'{heading.first_word()}' needs a picture under it, indented")
@@ -54,7 +60,8 @@ pub fn rows_under(block: Block) -> List<Line> {
     )
   }
 
-  rows = block.children.map(row => row.line)
+  var rows = List<read Line>()
+  for child in block.children { rows.push(child.line) }
   if likeliest_mistake(heading, Suspects { rows }) is some(mistake) { fail mistake }
   rows
 }
@@ -84,7 +91,7 @@ pub fn expect_no_split_rules(blocks: [Block]) {
   }
 }
 
-fn crooked_suspects(lines: [Line], pushed_in: [Line], ending: Ending?) -> Suspects {
+fn crooked_suspects(lines: [read Line], pushed_in: [read Line], ending: Ending?) -> Suspects {
   // A line that begins with a keyword was more likely indented by mistake than drawn as a row.
   end = lines.find_where(line => line.keyword() is not none) else lines.size
   Suspects { rows: lines[..end], pushed_in, crooked: lines, ending }
@@ -99,7 +106,7 @@ fn trailing_heading(blocks: [Block]) -> read Block? {
 // A row that would join those above it, because its own heading is switched off.
 type Orphan { row: read Line, heading: read Comment }
 
-fn first_orphan(rows: [Line]) -> Orphan? {
+fn first_orphan(rows: [read Line]) -> Orphan? {
   for at in 1..rows.size {
     heading = rows[at].comments_above.first_where(comment => is_heading(comment)) else continue
     return Orphan { row: rows[at], heading }
@@ -123,7 +130,7 @@ fn Orphan.switched_off_heading(self) -> Mistake {
   }
 }
 
-fn blank_row(rows: [Line]) -> Mistake? {
+fn blank_row(rows: [read Line]) -> Mistake? {
   for at in 1..rows.size {
     line = rows[at].blank_above else continue
     return Mistake {
@@ -174,7 +181,7 @@ fn Ending.splitting_wrap(self, heading: Line) -> Mistake? {
   )
 }
 
-fn top_mistake(lines: [Line], mistake_in: fn(Line) -> Mistake?) -> Mistake? {
+fn top_mistake(lines: [read Line], mistake_in: fn(Line) -> Mistake?) -> Mistake? {
   for line in lines {
     if mistake_in(line) is some(mistake) { return mistake }
   }

@@ -39,8 +39,8 @@ pub fn Line.is_further_in(self, other: Line) -> Bool { not other.indent.starts_w
 pub data Block { line: Line, children: List<Block> }
 
 // The lines under this one at any depth, from the top down.
-pub fn Block.lines_under(self) -> List<Line> {
-  var lines = List<Line>()
+pub fn Block.lines_under(self) -> List<read Line> {
+  var lines = List<read Line>()
   for child in @children {
     lines.push(child.line)
     lines += child.lines_under()
@@ -53,8 +53,9 @@ pub fn Block.lines_under(self) -> List<Line> {
 pub data Stray { above: List<Block>, line: Line, below: List<Line> }
 
 // All the lines that were meant to be under a block that this one cut short.
-pub fn Stray.lines_under(self, block: Block) -> List<Line> {
-  rest = [@line] + @below
+pub fn Stray.lines_under(self, block: Block) -> List<read Line> {
+  var rest: List<read Line> = [@line]
+  for line in @below { rest.push(line) }
   end = rest.find_where(line => not line.is_further_in(block.line)) else rest.size
   block.lines_under() + rest[..end]
 }

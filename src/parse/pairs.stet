@@ -7,7 +7,7 @@ import ./outline { Line }
 import ./pictures { parse_picture }
 
 // Blank lines separate a rule's pairs.
-pub fn parse_drawings(lines: [Line], names: Names) -> List<Drawing> {
+pub fn parse_drawings(lines: [read Line], names: Names) -> List<Drawing> {
   var drawings = List<Drawing>(), from = 0
   for to in 1..=lines.size {
     if to == lines.size or lines[to].blank_above is not none {
@@ -27,7 +27,7 @@ spec fn draws(line: Line, before: [Char], after: [Char]) -> Bool {
     and after == words[words.size - 1].char_list()
 }
 
-fn parse_drawing(lines: [Line], names: Names) -> Drawing {
+fn parse_drawing(lines: [read Line], names: Names) -> Drawing {
   // The pictures are as they were drawn, and an arrow with one picture isn't taken for the other.
   claim if succeeds {
     result.pair.before.height() == lines.size and every at, line in lines {

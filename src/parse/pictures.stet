@@ -7,7 +7,7 @@ import ./lets
 import ./outline { Block, Line, Mistake }
 
 // `part` picks this picture's half of a line, where the line has two.
-pub fn parse_picture(lines: [Line], part: fn(Line) -> Text fails Mistake) -> Picture {
+pub fn parse_picture(lines: [read Line], part: fn(Line) -> Text fails Mistake) -> Picture {
   claim if succeeds {
     result.height() == lines.size and every at, line in lines {
       part(line) returns text and result.rows[at] == text.char_list()
