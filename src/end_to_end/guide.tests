@@ -2,6 +2,8 @@
 import server/scenarios { run_command, write_file }
 import ../main { expect_prints, with_tool }
 
+const readme: Str = embed "../../README.md"
+
 // The indented lines that come after these words, without their indentation.
 fn shown_after(page: Str, words: Str) -> Text {
   rest = page.cut_text("{words}\n\n").1 else panic("the page has these words")
@@ -27,6 +29,16 @@ test "each of the guide's programs prints what the guide shows" with scenarios {
       expect run_command("run a.txt").stdout.contains("\n\n{shown}\n")
     }
   })
+}
+
+fn between(text: Str, start: Str, end: Str) -> Str {
+  rest = text.cut_text(start).1 else panic("the text has this start")
+  rest.cut_text(end).0
+}
+
+test "the README's program prints what the README shows" with scenarios {
+  (source, shown) = (between(readme, "<<'END'\n", "END\n"), between(readme, "```text\n", "```"))
+  with_tool(() => expect_prints("run a.txt", source, shown))
 }
 
 test "an example can be saved and run" with scenarios {
