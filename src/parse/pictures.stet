@@ -44,6 +44,8 @@ pub fn parse_picture(lines: [read Line], part: fn(Line) -> Text fails Mistake) -
 }
 
 pub fn parse_grid(block: Block, names: Names) -> Picture {
+  claim if succeeds { names.are_absent_from(result) }
+
   block.line.expect_keyword_alone()
   cells = parse_picture(rows_under(block), grid_row)
   lets.expect_no_names(cells, names)
