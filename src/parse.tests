@@ -1,6 +1,5 @@
 // Tests of whole programs. Those of each kind of line are in parse/, and share these helpers.
-import ./program { Group, GroupKind }
-import ./rule { Drawing, Mode, Pair, Rule, Symmetry }
+import ./rule { Pair }
 import ./sketches { sketch, sketch_pair }
 
 pub type Reading = accepted(Program) | refused(Mistake)

@@ -8,10 +8,13 @@ import ./rule_line { parse_rule_line }
 
 // The lines after a heading, by what they may be blamed for.
 type Suspects {
-  rows: [read Line] = [],  // These are taken for rows, so nothing may come between them.
+  // These are taken for rows, so nothing may come between them.
+  rows: [read Line] = [],
   // A missing picture in one of these may be why the rows are crooked.
   pushed_in: [read Line] = [],
-  crooked: [read Line] = [],  // All of the lines under the heading, if they don't line up.
+  // All of the lines under the heading, if they don't line up.
+  crooked: [read Line] = [],
+  // This may have cut a rule off from its rows.
   ending: Ending? = none,
 }
 
