@@ -49,7 +49,7 @@ GUIDE.txt defines the language, and README.md has its limits. These rules are in
 ### Which mistake comes first
 Of several mistakes, just one is reported. They're looked for in this order:
 1. An invisible character.
-2. A line that lines up with none above it.
+2. A line that lines up with none above it, or a mistake among a picture's rows that may be its cause.
 3. A mistake in the `let` lines.
 4. A mistake in the grid, a `wrap`, a color, a group or a rule, from the top down. A `wrap` between a rule and its rows comes ahead of the lines that it lines up with. A name in the starting grid is noticed once the grid is read.
 5. A missing grid.

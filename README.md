@@ -76,7 +76,7 @@ pictures rules maze.txt                  # shows each different rotation
 - Each frame searches the whole grid. That's instant for a grid that fits on a screen. A whole maze of 101 by 101 takes about 2 seconds, and one of 201 by 201 about 30.
 
 ## What's proved
-The statements in this section are proved for every seed, and for any program that's accepted. The proofs begin once the file has been split into nested lines, and they stop before the frames are laid out. Those two jobs are [only tested](#whats-only-tested), and every statement here depends on them. The proofs are about code that runs to its end, so they don't rule out a crash or running out of memory. They rely on the claims of Stet's own libraries.
+The statements in this section are proved for every seed, and for any program that's accepted. They all depend on two jobs that are [only tested](#whats-only-tested), which are reading the file and showing the frames. The proofs are about code that runs to its end, so they don't rule out a crash or running out of memory. They rely on the claims of Stet's own libraries.
 
 A patch *matches* when the grid shows its before picture, and its after picture would change at least one cell and no locked one.
 
